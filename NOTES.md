@@ -1,0 +1,20 @@
+# Notes
+
+## Open questions
+- **What if a device that's already attached attaches again, and then detaches, in one window?**
+  Two of SPEC.md's rules disagree: "attach then detach produces no output", and "the changes give
+  the same set as the raw events". Silence would leave the manager holding a device that's gone, so
+  the detach is reported. The first rule is kept for every device that wasn't attached before. To
+  tell the two apart, closing a window asks the manager which devices it has.
+- **Should a device that's unplugged and plugged back in within one window be reported?** It isn't,
+  since the set of devices hasn't changed. But the device may have lost power and state, and the
+  manager won't hear of that.
+
+## Rules that must always hold
+1. After a window's changes, the manager has the same devices as if it had applied every raw event.
+2. A device that comes and goes within one window is never mentioned.
+3. A device is mentioned at most once in a window, and only if it really came or went.
+4. Recording an event never allocates or frees memory.
+5. An event that doesn't fit is reported, and spoils nothing that was recorded before it.
+6. Someone who doesn't know the key can't choose serial numbers that crowd one bucket.
+7. A cable that never stops jiggling can't keep a window open.

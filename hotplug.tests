@@ -1,0 +1,81 @@
+const key = [u8(7); 32]
+
+fn attach(serial: Str, port: u64) -> Change {
+  Change { action: :attach, device: Device { serial: serial.bytes, port } }
+}
+
+fn detach(serial: Str, port: u64) -> Change {
+  Change { action: :detach, device: Device { serial: serial.bytes, port } }
+}
+
+fn Coalescer.record_all(edit self, events: [Change]) {
+  for event in events {
+    @record(event.action, event.device.serial, event.device.port)
+  }
+}
+
+// Runs one window, for a manager that has already seen the attaches in `before`.
+fn coalesce(before: [Change], events: [Change]) -> List<Change> {
+  var coalescer = Coalescer.new(key)
+  coalescer.record_all(events)
+  coalescer.close(device => before.has(Change { action: :attach, device }))
+}
+
+test "a device that comes and goes is never mentioned" {
+  expect coalesce([], [attach("pen", 1), detach("pen", 1)]) == []
+}
+
+test "a device that goes and comes back is never mentioned" {
+  expect coalesce([attach("pen", 1)], [detach("pen", 1), attach("pen", 1)]) == []
+}
+
+test "a jiggled cable gives one change" {
+  (came, went) = (attach("pen", 1), detach("pen", 1))
+  expect coalesce([], [came, went, came, went, came]) == [came]
+  expect coalesce([came], [went, came, went, came, went]) == [went]
+}
+
+test "a repeated attach doesn't hide the detach after it" {
+  expect coalesce([attach("pen", 1)], [attach("pen", 1), detach("pen", 1)]) == [detach("pen", 1)]
+}
+
+test "a stray detach doesn't hide the attach after it" {
+  expect coalesce([], [detach("pen", 1), attach("pen", 1)]) == [attach("pen", 1)]
+}
+
+test "events that tell the manager nothing new are dropped" {
+  expect coalesce([attach("pen", 1)], [attach("pen", 1), detach("disk", 2)]) == []
+}
+
+test "a device that moves to another port leaves one and arrives at the other" {
+  moved = [detach("pen", 1), attach("pen", 2)]
+  expect coalesce([attach("pen", 1)], moved) == moved
+}
+
+test "a hub that bounces is still reported before the devices behind it" {
+  (hub, pen) = (attach("hub", 1), attach("pen", 11))
+  expect coalesce([], [hub, pen, detach("hub", 1), hub]) == [hub, pen]
+}
+
+test "an event that overflows spoils nothing, and fits in the next window" {
+  var coalescer = Coalescer.new(key, Options { capacity: 2 })
+  coalescer.record_all([attach("a", 1), attach("b", 2)])
+  expect coalescer.record(:attach, "c", 3) fails :overflow
+  coalescer.record(:detach, "a", 1)
+  expect coalescer.close(_ => false) == [attach("b", 2)]
+  coalescer.record(:attach, "c", 3)
+  expect coalescer.close(_ => false) == [attach("c", 3)]
+}
+
+test "the longest serial number is kept whole, and a longer one is refused" {
+  var coalescer = Coalescer.new(key)
+  longest = "€".repeat(126)
+  expect coalescer.record(:attach, longest + "x", 1) fails :serial_too_long
+  coalescer.record(:attach, longest, 1)
+  expect coalescer.close(_ => false) == [attach(longest, 1)]
+}
+
+test "a refusal names the option that caused it" {
+  expect "{Refusal.overflow}".contains("capacity")
+  expect "{Refusal.serial_too_long}".contains("max_serial_size")
+}

@@ -1,0 +1,102 @@
+// Compares the package with a manager that's given every raw event.
+
+import hotplug { Action, Change, Coalescer, Device, Options, Refusal }
+
+// There are few devices, so that random events often name the same one. Some serial numbers are the
+// start of others.
+type Serial = Int where 0 <= it < 5
+type Port = u64 where it < 2
+type SmallCapacity = Int where 1 <= it <= 9
+type Step = event(Action, Serial, Port) | close
+
+const serials: List<Text> = ["", "a", "ab", "b", "abc"]
+const max_serial_size = 2
+
+fn device_of(serial: Serial, port: Port) -> Device {
+  Device { serial: serials[serial].bytes, port }
+}
+
+fn apply(edit attached: Set<Device>, action: Action, device: Device) {
+  match action {
+    :attach => attached.add(device)
+    :detach => _ = attached.swap_remove(device)
+  }
+}
+
+type Model {
+  capacity: SmallCapacity,
+  at_start: Set<Device>,
+  attached: Set<Device>,
+  seen: List<Device> = [],
+}
+
+fn Model.record(edit self, action: Action, device: Device) -> Refusal? {
+  if device.serial.size > max_serial_size { return :serial_too_long }
+  if @seen.size == @capacity and not @seen.has(device) { return :overflow }
+  @seen.push_unique(device)
+  apply(edit @attached, action, device)
+  none
+}
+
+fn Model.close(edit self) -> List<Change> {
+  var changes = List<Change>()
+  for device in @seen {
+    (before, after) = (@at_start.has(device), @attached.has(device))
+    if after and not before { changes.push(Change { action: :attach, device }) }
+    if before and not after { changes.push(Change { action: :detach, device }) }
+  }
+
+  @at_start = @attached
+  @seen.clear()
+  changes
+}
+
+fn refusal_of(edit coalescer: Coalescer, action: Action, device: Device) -> Refusal? {
+  coalescer.record(action, device.serial, device.port) catch refusal { return refusal }
+  none
+}
+
+fn compare(key: [u8; 32], capacity: SmallCapacity, start: Set<Device>, steps: [Step]) {
+  var coalescer = Coalescer.new(key, Options { capacity, max_serial_size })
+  var model = Model { capacity, at_start: start, attached: start }, managed = copy start
+  for step in steps + [Step.close] {
+    match step {
+      :event(action, serial, port) => {
+        device = device_of(serial, port)
+        expect refusal_of(edit coalescer, action, device) == model.record(action, device)
+      }
+      :close => {
+        changes = coalescer.close(device => managed.has(device))
+        expect changes == model.close()
+        for change in changes { apply(edit managed, change.action, change.device) }
+        expect managed == model.attached
+      }
+    }
+  }
+}
+
+test "any run agrees with the model" (
+  key: [u8; 32],
+  capacity: SmallCapacity,
+  start: List<(Serial, Port)>,
+  steps: List<Step>,
+) {
+  compare(key, capacity, Set.of(start.map(((serial, port)) => device_of(serial, port))), steps)
+}
+
+test "every run of five steps on two devices agrees with the model" {
+  choices: List<Step> = [
+    :event(:attach, 1, 0),
+    :event(:detach, 1, 0),
+    :event(:attach, 2, 0),
+    :event(:detach, 2, 0),
+    :close,
+  ]
+
+  capacity = each(1, 2)
+  start = Set.of([device_of(1, 0), device_of(2, 0)][..each(0..3)])
+  for run in 0..choices.size.pow(5) {
+    steps = List.filled_by(5, i => choices[run / choices.size.pow(i) % choices.size])
+    compare([0; 32], capacity, start, steps)
+  }
+}

@@ -15,6 +15,8 @@ pub data Change { action: Action, device: Device }
 pub type Capacity = device_table.Capacity
 
 pub data Options {
+  // How long after its first event a window is due to be closed.
+  window: Duration = 100ms,
   // How many different devices one window can track.
   capacity: Capacity = 1024,
   // In bytes. A USB string has at most 126 UTF-16 units, each of which takes at most 3 in UTF-8.
@@ -33,23 +35,38 @@ Refusal is Shown {
   }
 }
 
-pub type Coalescer { devices: DeviceTable }
+pub type Coalescer {
+  devices: DeviceTable,
+  window: Duration,
+  // When the open window is due to be closed. It's none until an event opens one.
+  pub readonly deadline: MonotonicTime? = none,
+}
 
 // Allocates all the memory that recording will need. Get the key from `random_key()`, since anyone
 // who knows it can choose serial numbers that make recording slow.
 pub fn Coalescer.new(key: secret [u8; 32], options: Options = Options {}) -> Coalescer {
   var hash_key: secret [u8; 16] = [0; 16]
   hash_key.copy_from(key[..16])
-  Coalescer { devices: DeviceTable.new(hash_key, options.capacity, options.max_serial_size) }
+  devices = DeviceTable.new(hash_key, options.capacity, options.max_serial_size)
+  Coalescer { devices, window: options.window }
 }
 
-// Adds a raw event to the window. An event that's refused changes nothing.
-pub fn Coalescer.record(edit self, action: Action, serial: [u8], port: u64) fails Refusal {
+// Adds a raw event to the open window, or opens one. An event that's refused changes nothing.
+pub fn Coalescer.record(edit self, action: Action, serial: [u8], port: u64, now: MonotonicTime)
+    fails Refusal {
   claim never allocates
   claim never frees
 
   if serial.size > @devices.max_serial_size { fail :serial_too_long }
   if not @devices.put(serial, port, action is :attach) { fail :overflow }
+
+  // Later events don't move the deadline, or a loose cable could hold back every other device.
+  if @deadline is none { @deadline = now + @window }
+}
+
+// Whether it's time to call `close`.
+pub fn Coalescer.is_due(self, now: MonotonicTime) -> Bool {
+  @deadline is some(deadline) and now >= deadline
 }
 
 // Ends the window, and returns its net changes in the order that their devices were first seen.
@@ -67,5 +84,6 @@ pub fn Coalescer.close(edit self, was_attached: fn(Device) -> Bool) -> List<Chan
   }
 
   @devices.clear()
+  @deadline = none
   changes
 }

@@ -1,5 +1,7 @@
 const key = [u8(7); 32]
 
+fn at(elapsed: Duration) -> MonotonicTime { MonotonicTime.distant_past() + 1h + elapsed }
+
 fn attach(serial: Str, port: u64) -> Change {
   Change { action: :attach, device: Device { serial: serial.bytes, port } }
 }
@@ -10,7 +12,7 @@ fn detach(serial: Str, port: u64) -> Change {
 
 fn Coalescer.record_all(edit self, events: [Change]) {
   for event in events {
-    @record(event.action, event.device.serial, event.device.port)
+    @record(event.action, event.device.serial, event.device.port, at(0ms))
   }
 }
 
@@ -60,22 +62,68 @@ test "a hub that bounces is still reported before the devices behind it" {
 test "an event that overflows spoils nothing, and fits in the next window" {
   var coalescer = Coalescer.new(key, Options { capacity: 2 })
   coalescer.record_all([attach("a", 1), attach("b", 2)])
-  expect coalescer.record(:attach, "c", 3) fails :overflow
-  coalescer.record(:detach, "a", 1)
+  expect coalescer.record(:attach, "c", 3, at(0ms)) fails :overflow
+  coalescer.record(:detach, "a", 1, at(0ms))
   expect coalescer.close(_ => false) == [attach("b", 2)]
-  coalescer.record(:attach, "c", 3)
+  coalescer.record(:attach, "c", 3, at(0ms))
   expect coalescer.close(_ => false) == [attach("c", 3)]
 }
 
 test "the longest serial number is kept whole, and a longer one is refused" {
   var coalescer = Coalescer.new(key)
   longest = "€".repeat(126)
-  expect coalescer.record(:attach, longest + "x", 1) fails :serial_too_long
-  coalescer.record(:attach, longest, 1)
+  expect coalescer.record(:attach, longest + "x", 1, at(0ms)) fails :serial_too_long
+  coalescer.record(:attach, longest, 1, at(0ms))
   expect coalescer.close(_ => false) == [attach(longest, 1)]
 }
 
 test "a refusal names the option that caused it" {
   expect "{Refusal.overflow}".contains("capacity")
   expect "{Refusal.serial_too_long}".contains("max_serial_size")
+}
+
+test "a window opens at its first event, and is due exactly one window later" {
+  var coalescer = Coalescer.new(key, Options { window: 50ms })
+  expect coalescer.deadline is none and not coalescer.is_due(at(1h))
+  coalescer.record(:attach, "pen", 1, at(10ms))
+  expect coalescer.deadline == at(60ms)
+  expect not coalescer.is_due(at(60ms - 1us)) and coalescer.is_due(at(60ms))
+  _ = coalescer.close(_ => false)
+  expect coalescer.deadline is none and not coalescer.is_due(at(1h))
+}
+
+test "a cable that never stops jiggling doesn't keep a window open" {
+  var coalescer = Coalescer.new(key), closed_at = List<Int>()
+  for ms in 0..350 {
+    now = at(1ms * ms)
+    if coalescer.is_due(now) {
+      _ = coalescer.close(_ => false)
+      closed_at.push(ms)
+    }
+
+    coalescer.record(if ms % 2 == 0 { :attach } else { :detach }, "pen", 1, now)
+  }
+
+  expect closed_at == [100, 200, 300]
+}
+
+test "an event that's late joins the overdue window" {
+  var coalescer = Coalescer.new(key)
+  coalescer.record(:attach, "pen", 1, at(0ms))
+  coalescer.record(:attach, "disk", 2, at(5s))
+  expect coalescer.deadline == at(100ms)
+  expect coalescer.close(_ => false) == [attach("pen", 1), attach("disk", 2)]
+}
+
+test "a refused event doesn't open a window" {
+  var coalescer = Coalescer.new(key, Options { max_serial_size: 2 })
+  expect coalescer.record(:attach, "pen", 1, at(0ms)) fails :serial_too_long
+  expect coalescer.deadline is none
+}
+
+test "a window of no length is due at once, even at the ends of time" {
+  var coalescer = Coalescer.new(key, Options { window: each(0ms, 0ms - 1s) })
+  now = each(MonotonicTime.distant_past(), at(0ms), MonotonicTime.distant_future())
+  coalescer.record(:attach, "pen", 1, now)
+  expect coalescer.is_due(now)
 }

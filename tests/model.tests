@@ -52,7 +52,8 @@ fn Model.close(edit self) -> List<Change> {
 }
 
 fn refusal_of(edit coalescer: Coalescer, action: Action, device: Device) -> Refusal? {
-  coalescer.record(action, device.serial, device.port) catch refusal { return refusal }
+  now = MonotonicTime.distant_past()
+  coalescer.record(action, device.serial, device.port, now) catch refusal { return refusal }
   none
 }
 

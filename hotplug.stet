@@ -42,8 +42,8 @@ pub type Coalescer {
   pub readonly deadline: MonotonicTime? = none,
 }
 
-// Allocates all the memory that recording will need. Get the key from `random_key()`, since anyone
-// who knows it can choose serial numbers that make recording slow.
+// Allocates all the memory that recording will need. Get the key from `clock.random_key()`, since
+// anyone who knows it can choose serial numbers that make recording slow.
 pub fn Coalescer.new(key: secret [u8; 32], options: Options = Options {}) -> Coalescer {
   var hash_key: secret [u8; 16] = [0; 16]
   hash_key.copy_from(key[..16])

@@ -1,0 +1,26 @@
+import system { FakeLog, FakeStdout }
+
+test "the manager hears of each device's coming and going once, whatever the key" {
+  var stdout = FakeStdout.new()
+  code = with Console = edit stdout, Log = FakeLog.new() { main() }
+  expect code == 0
+  expect stdout.out.utf8_lossy().lines() == [
+    "attach hub-01 on port 1",
+    "attach keyboard-7F on port 11",
+    "attach disk-9A on port 13",
+    "detach disk-9A on port 13",
+    "246 raw events left 2 devices attached",
+  ]
+}
+
+test "no event is lost when every window overflows" {
+  var stdout = FakeStdout.new(), manager = Manager {}
+  var coalescer = Coalescer.new([0; 32], Options { capacity: 1 })
+  now = Clock.monotonic()
+  with Console = edit stdout {
+    for event in bus_events() { manager.handle(edit coalescer, event, now) }
+    manager.catch_up(edit coalescer)
+  }
+
+  expect manager.attached.map(device => device.port).sorted() == [1, 11]
+}

@@ -1,0 +1,52 @@
+// Times whole windows, from a hub's burst up to a million devices, and checks each one's changes.
+
+import clock { random_key }
+import hotplug { Action, Capacity, Coalescer, Device, Options }
+
+data Load { devices: Capacity, serial_size: u16, windows: Int }
+
+// Each device attaches and detaches four times. Then those on even ports attach for good.
+fn record_flurry(edit coalescer: Coalescer, devices: [Device], now: MonotonicTime) -> Int {
+  var events = 0
+  for round in 0..9 {
+    action: Action = if round % 2 == 0 { :attach } else { :detach }
+    for device in devices {
+      if round == 8 and device.port % 2 == 1 { continue }
+      coalescer.record(action, device.serial, device.port, now)
+      events += 1
+    }
+  }
+
+  events
+}
+
+fn measure(load: Load) {
+  devices = List.filled_by(load.devices, i => {
+    Device { serial: i.zero_pad(load.serial_size).bytes, port: u64(i % 128) }
+  })
+
+  expected = devices.filter(device => device.port % 2 == 0)
+  options = Options { capacity: load.devices, max_serial_size: load.serial_size }
+  var coalescer = Coalescer.new(random_key(), options), events = 0, recording = 0s, closing = 0s
+  for _ in 0..load.windows {
+    start = Clock.monotonic()
+    events += record_flurry(edit coalescer, devices, start)
+    recorded = Clock.monotonic()
+    changes = coalescer.close(_ => false)
+    recording += recorded - start
+    closing += Clock.monotonic() - recorded
+    if changes.map(change => change.device) != expected { panic("the wrong devices changed") }
+  }
+
+  per_event = recording.micros() * 1000 / events
+  per_device = closing.micros() * 1000 / (load.windows * load.devices)
+  Console.print("{load.devices} devices, {load.serial_size}-byte serial numbers:")
+  Console.print("  {per_event} ns to record an event, {per_device} ns a device to close")
+}
+
+fn main() {
+  measure(Load { devices: 127, serial_size: 16, windows: 5000 })
+  measure(Load { devices: 1024, serial_size: 378, windows: 100 })
+  measure(Load { devices: 1024, serial_size: 65_535, windows: 1 })
+  measure(Load { devices: 1_000_000, serial_size: 16, windows: 2 })
+}

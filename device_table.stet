@@ -3,6 +3,8 @@
 // Entries are stored in the order that they were added, and their serial numbers are packed into
 // one buffer. Each bucket is a chain that runs from its newest entry to its oldest.
 
+must not panic
+
 import siphash
 
 // Links between entries have 32 bits.
@@ -29,6 +31,23 @@ pub type DeviceTable {
   pub readonly size: Size = 0,
   pub readonly max_serial_size: u16,
 }
+  claim @size <= @entries.size < 1 << 32, @buckets.size.is_power_of_two()
+  claim @serials.size == @entries.size * @max_serial_size
+  claim @serials_used <= @size * @max_serial_size, @serials_used <= @serials.size
+  claim every i in 0..@size {
+    @entries[i].serial_start + @entries[i].serial_size <= @serials_used
+  }
+  claim every i in 0..@size {
+    @entries[i].hash == hash_of(@key, serial_in(@serials, @entries[i]), @entries[i].port)
+  }
+  claim are_chained(@buckets, @entries, @size)
+  // No device has two entries.
+  claim every j in 0..@size {
+    every i in 0..j {
+      @entries[i].port != @entries[j].port
+        or serial_in(@serials, @entries[i]) != serial_in(@serials, @entries[j])
+    }
+  }
 
 // Allocates all the memory that the table will ever use. There's room for every serial number to be
 // of the longest size, so that long ones can't take the places of other devices.
@@ -37,6 +56,9 @@ pub fn DeviceTable.new(
   capacity: Capacity,
   max_serial_size: u16,
 ) -> DeviceTable {
+  claim result.size == 0 and result.capacity() == capacity
+  claim result.max_serial_size == max_serial_size
+
   // With two buckets or more for each entry, most chains have one entry or none.
   bucket_count = 2 << (capacity - 1).bit_width()
   DeviceTable {
@@ -52,7 +74,25 @@ pub fn DeviceTable.new(
 pub fn DeviceTable.put(edit self, serial: [u8], port: u64, is_attached: Bool) -> Bool {
   require serial.size <= @max_serial_size
 
-  hash = siphash.siphash13(reveal @key, port, serial)
+  spec known = (old self).index_of(serial, port)
+
+  claim result == (known is not none or old @size < @capacity())
+  claim @size == old @size + Int(result and known is none)
+  claim @capacity() == (old self).capacity()
+  claim if result {
+    @state_of(serial, port) == some(is_attached)
+  } else {
+    identical(self, old self)
+  }
+
+  claim every other_serial: List<u8> {
+    every other_port: u64 {
+      (other_serial == serial and other_port == port)
+        or @state_of(other_serial, other_port) == (old self).state_of(other_serial, other_port)
+    }
+  }
+
+  hash = hash_of(@key, serial, port)
   if @find(hash, serial, port) is some(index) {
     @entries[index].is_attached = is_attached
     return true
@@ -79,7 +119,17 @@ pub fn DeviceTable.put(edit self, serial: [u8], port: u64, is_attached: Bool) ->
 
 // Takes time in proportion to the entries in use, and not to the capacity.
 pub fn DeviceTable.clear(edit self) {
-  for index in 0..@size { @buckets[bucket_of(@entries[index].hash, @buckets.size)] = 0 }
+  claim @size == 0 and @capacity() == (old self).capacity()
+
+  for index in 0..@size {
+    invariant @buckets.size == old @buckets.size
+    invariant every b, link in @buckets {
+      link == 0 or (link == (old @buckets)[b] and link > index)
+    }
+
+    @buckets[bucket_of(@entries[index].hash, @buckets.size)] = 0
+  }
+
   @size = 0
   @serials_used = 0
 }
@@ -104,8 +154,17 @@ pub fn DeviceTable.is_attached_at(self, index: Size) -> Bool {
 }
 
 fn DeviceTable.find(self, hash: u64, serial: [u8], port: u64) -> Size? {
+  proved require hash == hash_of(@key, serial, port)
+  claim result == @index_of(serial, port)
+
   var link = @buckets[bucket_of(hash, @buckets.size)]
   while link != 0 {
+    invariant link <= @size
+    invariant link == 0
+      or bucket_of(@entries[link - 1].hash, @buckets.size) == bucket_of(hash, @buckets.size)
+    invariant every i in link..@size { not @is_at(i, serial, port) }
+    decreases link
+
     index = link - 1
     entry = @entries[index]
     if entry.hash == hash and entry.port == port and @serial_at(index) == serial { return index }
@@ -115,8 +174,60 @@ fn DeviceTable.find(self, hash: u64, serial: [u8], port: u64) -> Size? {
   none
 }
 
+fn hash_of(key: secret [u8; 16], serial: [u8], port: u64) -> u64 {
+  siphash.siphash13(reveal key, port, serial)
+}
+
 fn bucket_of(hash: u64, bucket_count: Size) -> Size {
   require bucket_count.is_power_of_two()
 
   Size(hash & u64(bucket_count - 1))
+}
+
+// The claims above are written in terms of these definitions, which are never compiled.
+
+pub spec fn DeviceTable.capacity(self) -> Int { @entries.size }
+
+// The state that was last put for a device, or none if it isn't in the table.
+pub spec fn DeviceTable.state_of(self, serial: [u8], port: u64) -> Bool? {
+  @entries[try @index_of(serial, port)].is_attached
+}
+
+// Finds a device by looking at every entry, with no hashing.
+pub spec fn DeviceTable.index_of(self, serial: [u8], port: u64) -> Int? {
+  claim if result is some(i) { 0 <= i < @size and @is_at(i, serial, port) }
+  claim every i in 0..@size {
+    if @is_at(i, serial, port) { result == some(i) }
+  }
+
+  range_list(0, @size).find_where(i => @is_at(i, serial, port))
+}
+
+spec fn DeviceTable.is_at(self, index: Int, serial: [u8], port: u64) -> Bool {
+  0 <= index < @size
+    and @entries[index].port == port
+    and serial_in(@serials, @entries[index]) == serial
+}
+
+spec fn serial_in(serials: [u8], entry: Entry) -> [u8] {
+  require entry.serial_start + entry.serial_size <= serials.size
+
+  serials[entry.serial_start..entry.serial_start + entry.serial_size]
+}
+
+// Each bucket links to its newest entry, and each entry to the one before it in the same bucket.
+spec fn are_chained(buckets: [Link], entries: [Entry], size: Size) -> Bool {
+  require size <= entries.size, buckets.size.is_power_of_two()
+
+  (every b, link in buckets {
+    link <= size and (link == 0 or bucket_of(entries[link - 1].hash, buckets.size) == b)
+  })
+    and every j in 0..size {
+      bucket = bucket_of(entries[j].hash, buckets.size)
+      next = entries[j].next
+      buckets[bucket] > j
+        and next <= j
+        and (next == 0 or bucket_of(entries[next - 1].hash, buckets.size) == bucket)
+        and every i in next..j { bucket_of(entries[i].hash, buckets.size) != bucket }
+    }
 }

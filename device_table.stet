@@ -31,7 +31,7 @@ pub type DeviceTable {
   pub readonly size: Size = 0,
   pub readonly max_serial_size: u16,
 }
-  claim @size <= @entries.size < 1 << 32, @buckets.size.is_power_of_two()
+  claim @size <= @entries.size, 1 <= @entries.size < 1 << 32, @buckets.size.is_power_of_two()
   claim @serials.size == @entries.size * @max_serial_size
   claim @serials_used <= @size * @max_serial_size, @serials_used <= @serials.size
   claim every i in 0..@size {

@@ -3,6 +3,8 @@
 
 pub module
 
+must not panic
+
 import ./device_table { DeviceTable }
 
 pub type Action = attach | detach
@@ -41,10 +43,14 @@ pub type Coalescer {
   // When the open window is due to be closed. It's none until an event opens one.
   pub readonly deadline: MonotonicTime? = none,
 }
+  // No event is left waiting without a deadline.
+  claim (@deadline is none) == (@devices.size == 0)
 
 // Allocates all the memory that recording will need. Get the key from `clock.random_key()`, since
 // anyone who knows it can choose serial numbers that make recording slow.
 pub fn Coalescer.new(key: secret [u8; 32], options: Options = Options {}) -> Coalescer {
+  claim result.options() == options and result.is_empty()
+
   var hash_key: secret [u8; 16] = [0; 16]
   hash_key.copy_from(key[..16])
   devices = DeviceTable.new(hash_key, options.capacity, options.max_serial_size)
@@ -56,6 +62,31 @@ pub fn Coalescer.record(edit self, action: Action, serial: [u8], port: u64, now:
     fails Refusal {
   claim never allocates
   claim never frees
+  claim terminates
+
+  spec is_new = (old self).last_action(serial, port) is none
+  spec is_full = (old self).device_count() == (old self).options().capacity
+
+  claim if serial.size > @options().max_serial_size {
+    fails :serial_too_long
+  } else if is_new and is_full {
+    fails :overflow
+  } else {
+    succeeds
+  }
+
+  claim if fails { identical(self, old self) }
+  claim @options() == (old self).options()
+  claim if succeeds {
+    @last_action(serial, port) == some(action)
+      and @device_count() == (old self).device_count() + Int(is_new)
+      and @deadline == some(old @deadline else now + @options().window)
+  }
+
+  claim every other: Device {
+    (other.serial == serial and other.port == port)
+      or @last_action(other.serial, other.port) == (old self).last_action(other.serial, other.port)
+  }
 
   if serial.size > @devices.max_serial_size { fail :serial_too_long }
   if not @devices.put(serial, port, action is :attach) { fail :overflow }
@@ -74,16 +105,63 @@ pub fn Coalescer.is_due(self, now: MonotonicTime) -> Bool {
 // `was_attached` says whether the manager has a device, counting every earlier window's changes.
 // That can't be told from the events, since a bus may repeat one or lose one.
 pub fn Coalescer.close(edit self, was_attached: fn(Device) -> Bool) -> List<Change> {
+  // A change is reported exactly when it's a device's last event, and is news to the manager.
+  claim every change: Change {
+    result.has(change)
+      == ((old self).last_action(change.device.serial, change.device.port) == some(change.action)
+        and was_attached(change.device) == (change.action is :detach))
+  }
+
+  claim result.all_distinct(change => change.device)
+  claim @is_empty() and @options() == (old self).options()
+
   var changes = List<Change>()
   for index in 0..@devices.size {
+    invariant changes.all_distinct(change => change.device)
+    invariant every change: Change {
+      changes.has(change)
+        == (@devices.index_of(change.device.serial, change.device.port) is some(at)
+          and at < index
+          and @last_action(change.device.serial, change.device.port) == some(change.action)
+          and was_attached(change.device) == (change.action is :detach))
+    }
+
     device = Device { serial: @devices.serial_at(index), port: @devices.port_at(index) }
     is_attached = @devices.is_attached_at(index)
     if is_attached != was_attached(device) {
-      changes.push(Change { action: if is_attached { :attach } else { :detach }, device })
+      changes.push(Change { action: action_for(is_attached), device })
     }
   }
 
   @devices.clear()
   @deadline = none
   changes
+}
+
+fn action_for(is_attached: Bool) -> Action {
+  if is_attached { :attach } else { :detach }
+}
+
+// The claims above are written in terms of these definitions, which are never compiled.
+
+// A device's last event in the open window, or none if it has had none.
+pub spec fn Coalescer.last_action(self, serial: [u8], port: u64) -> Action? {
+  action_for(try @devices.state_of(serial, port))
+}
+
+// How many different devices have had an event in the open window.
+pub spec fn Coalescer.device_count(self) -> Int { @devices.size }
+
+pub spec fn Coalescer.is_empty(self) -> Bool {
+  @device_count() == 0
+    and @deadline is none
+    and every device: Device { @last_action(device.serial, device.port) is none }
+}
+
+pub spec fn Coalescer.options(self) -> Options {
+  Options {
+    window: @window,
+    capacity: @devices.capacity(),
+    max_serial_size: @devices.max_serial_size,
+  }
 }

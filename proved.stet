@@ -1,9 +1,89 @@
-// Laws about a whole window, each stated on a function that makes the real calls. This file is only
+// Laws about whole windows, each stated on a function that makes the real calls. This file is only
 // here for its proofs, and the package's users can't import it.
 
-import ./hotplug { Change, Coalescer, Device }
+import ./hotplug { Action, Change, Coalescer, Device }
 
-// A function that takes a closure is proved for the closures that it's given.
-pub fn close_for(edit coalescer: Coalescer, previous: Set<Device>) -> List<Change> {
-  coalescer.close(device => previous.has(device))
+pub data Event { action: Action, device: Device, time: MonotonicTime }
+
+// The plain version: a manager that's given every raw event, one at a time.
+pub fn replay(previous: Set<Device>, events: [Event]) -> Set<Device> {
+  var attached = copy previous
+  for event in events {
+    match event.action {
+      :attach => attached.add(event.device)
+      :detach => _ = attached.swap_remove(event.device)
+    }
+  }
+
+  attached
+}
+
+// A manager behind a coalescer ends up with the same devices, however the deadlines and overflows
+// cut the events into windows.
+pub fn replay_coalesced(
+  edit coalescer: Coalescer,
+  previous: Set<Device>,
+  events: [Event],
+) -> Set<Device> {
+  proved require coalescer.is_empty()
+
+  spec max_serial_size = (old coalescer).options().max_serial_size
+
+  claim if succeeds and replay(previous, events) returns expected {
+    every device: Device { result.has(device) == expected.has(device) }
+  }
+
+  claim fails == events.any(event => event.device.serial.size > max_serial_size)
+
+  var attached = copy previous
+  for i, event in events {
+    invariant coalescer.options().max_serial_size == max_serial_size
+    invariant every done in events[..i] { done.device.serial.size <= max_serial_size }
+    invariant if replay.given(previous, events).reaches(i) {
+      every device: Device {
+        will_be_attached(coalescer, attached, device)
+          == replay.given(previous, events).after(i).attached.has(device)
+      }
+    }
+
+    if coalescer.is_due(event.time) { catch_up(edit coalescer, edit attached) }
+    coalescer.record(
+      event.action, event.device.serial, event.device.port, event.time,
+    ) catch :overflow {
+      catch_up(edit coalescer, edit attached)
+      coalescer.record(event.action, event.device.serial, event.device.port, event.time)
+    }
+  }
+
+  catch_up(edit coalescer, edit attached)
+  attached
+}
+
+// Closes the window, and applies its changes.
+fn catch_up(edit coalescer: Coalescer, edit attached: Set<Device>) {
+  claim coalescer.is_empty() and coalescer.options() == (old coalescer).options()
+  claim every device: Device {
+    attached.has(device) == will_be_attached(old coalescer, old attached, device)
+  }
+
+  changes = coalescer.close(device => attached.has(device))
+  for i, change in changes {
+    invariant every device: Device {
+      attached.has(device)
+        == (changes[..i].has(Change { action: :attach, device })
+          or ((old attached).has(device)
+            and not changes[..i].has(Change { action: :detach, device })))
+    }
+
+    match change.action {
+      :attach => attached.add(change.device)
+      :detach => _ = attached.swap_remove(change.device)
+    }
+  }
+}
+
+// What the manager's set will say of a device once the open window has been closed.
+spec fn will_be_attached(coalescer: Coalescer, attached: Set<Device>, device: Device) -> Bool {
+  action = coalescer.last_action(device.serial, device.port) else return attached.has(device)
+  action is :attach
 }

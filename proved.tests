@@ -1,0 +1,28 @@
+import ./hotplug { Options }
+
+fn event(action: Action, serial: Str, ms: Int) -> Event {
+  device = Device { serial: serial.bytes, port: 1 }
+  Event { action, device, time: MonotonicTime.distant_past() + 1ms * ms }
+}
+
+fn devices(serials: [Text]) -> Set<Device> {
+  Set.of(serials.map(serial => Device { serial: serial.bytes, port: 1 }))
+}
+
+fn sample_events() -> List<Event> {
+  [
+    event(:attach, "pen", 0),
+    event(:detach, "disk", 1),
+    event(:attach, "hub", 2),
+    event(:detach, "pen", 150),
+    event(:detach, "mouse", 151),
+    event(:attach, "mouse", 400),
+  ]
+}
+
+test "both replays give the expected devices, through deadlines and overflows" {
+  var coalescer = Coalescer.new([0; 32], Options { capacity: each(1, 2, 8) })
+  previous = devices(["disk", "mouse"])
+  expect replay(previous, sample_events()) == devices(["hub", "mouse"])
+  expect replay_coalesced(edit coalescer, previous, sample_events()) == devices(["hub", "mouse"])
+}

@@ -59,6 +59,53 @@ pub fn replay_coalesced(
   attached
 }
 
+// What one window says, and what it leaves out.
+pub fn coalesce_window(
+  edit coalescer: Coalescer,
+  previous: Set<Device>,
+  events: [Event],
+) -> List<Change> {
+  proved require coalescer.is_empty()
+
+  spec options = (old coalescer).options()
+
+  claim if events.size <= options.capacity
+      and events.all(event => event.device.serial.size <= options.max_serial_size) {
+    succeeds
+  }
+
+  // A device that comes and goes is never mentioned.
+  claim if succeeds {
+    every i, event in events {
+      if event.action is :detach
+          and is_last_for_device(events, i, events.size)
+          and not previous.has(event.device) {
+        every change in result { change.device != event.device }
+      }
+    }
+  }
+
+  // No device is mentioned twice, and the manager is never told what it already knows.
+  claim if succeeds { result.all_distinct(change => change.device) }
+  claim if succeeds {
+    every change in result { previous.has(change.device) == (change.action is :detach) }
+  }
+
+  for done, event in events {
+    invariant coalescer.options() == options and coalescer.device_count() <= done
+    invariant every i in 0..done {
+      if is_last_for_device(events, i, done) {
+        coalescer.last_action(events[i].device.serial, events[i].device.port)
+          == some(events[i].action)
+      }
+    }
+
+    coalescer.record(event.action, event.device.serial, event.device.port, event.time)
+  }
+
+  coalescer.close(device => previous.has(device))
+}
+
 // Closes the window, and applies its changes.
 fn catch_up(edit coalescer: Coalescer, edit attached: Set<Device>) {
   claim coalescer.is_empty() and coalescer.options() == (old coalescer).options()
@@ -86,4 +133,10 @@ fn catch_up(edit coalescer: Coalescer, edit attached: Set<Device>) {
 spec fn will_be_attached(coalescer: Coalescer, attached: Set<Device>, device: Device) -> Bool {
   action = coalescer.last_action(device.serial, device.port) else return attached.has(device)
   action is :attach
+}
+
+spec fn is_last_for_device(events: [Event], index: Int, end: Int) -> Bool {
+  require 0 <= index < end <= events.size
+
+  every later in index + 1..end { events[later].device != events[index].device }
 }

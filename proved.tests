@@ -26,3 +26,10 @@ test "both replays give the expected devices, through deadlines and overflows" {
   expect replay(previous, sample_events()) == devices(["hub", "mouse"])
   expect replay_coalesced(edit coalescer, previous, sample_events()) == devices(["hub", "mouse"])
 }
+
+test "one window mentions only the devices that came or went" {
+  var coalescer = Coalescer.new([0; 32])
+  changes = coalesce_window(edit coalescer, devices(["disk", "mouse"]), sample_events())
+  expect changes.map(change => "{change.action} {change.device.serial.utf8_lossy()}")
+    == ["detach disk", "attach hub"]
+}

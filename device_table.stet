@@ -52,17 +52,21 @@ pub type DeviceTable {
 // Allocates all the memory that the table will ever use. There's room for every serial number to be
 // of the longest size, so that long ones can't take the places of other devices.
 pub fn DeviceTable.new(
-  key: secret [u8; 16],
+  key: secret [u8; 32],
   capacity: Capacity,
   max_serial_size: u16,
 ) -> DeviceTable {
   claim result.size == 0 and result.capacity() == capacity
   claim result.max_serial_size == max_serial_size
 
+  // SipHash takes half of a key from `clock.random_key`.
+  var hash_key: secret [u8; 16] = [0; 16]
+  hash_key.copy_from(key[..16])
+
   // With two buckets or more for each entry, most chains have one entry or none.
   bucket_count = 2 << (capacity - 1).bit_width()
   DeviceTable {
-    key,
+    key: hash_key,
     buckets: List.filled(bucket_count, Link(0)),
     entries: List.filled(capacity, Entry {}),
     serials: List.filled(capacity * max_serial_size, u8(0)),

@@ -1,5 +1,5 @@
-const key = [u8(1); 16]
-const other_key = [u8(2); 16]
+const key = [u8(1); 32]
+const other_key = [u8(2); 32]
 
 fn DeviceTable.contents(self) -> List<(Text, u64, Bool)> {
   List.filled_by(@size, i => (@serial_at(i).utf8_lossy(), @port_at(i), @is_attached_at(i)))
@@ -20,7 +20,7 @@ fn DeviceTable.longest_chain(self) -> Int {
   longest
 }
 
-fn table_of(hash_key: [u8; 16], devices: [(Text, u64)]) -> DeviceTable {
+fn table_of(hash_key: [u8; 32], devices: [(Text, u64)]) -> DeviceTable {
   var devices_table = DeviceTable.new(hash_key, devices.size, 16)
   for (serial, port) in devices { expect devices_table.put(serial, port, true) }
   devices_table
@@ -31,7 +31,7 @@ fn colliding_devices() -> List<(Text, u64)> {
   var found = List<(Text, u64)>(), tried = 0
   while found.size < 64 {
     serial = "evil-{tried}"
-    if siphash.siphash13(key, 1, serial) % 128 == 0 { found.push((serial, 1)) }
+    if siphash.siphash13([1; 16], 1, serial) % 128 == 0 { found.push((serial, 1)) }
     tried += 1
   }
 

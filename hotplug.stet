@@ -51,9 +51,7 @@ pub type Coalescer {
 pub fn Coalescer.new(key: secret [u8; 32], options: Options = Options {}) -> Coalescer {
   claim result.options() == options and result.is_empty()
 
-  var hash_key: secret [u8; 16] = [0; 16]
-  hash_key.copy_from(key[..16])
-  devices = DeviceTable.new(hash_key, options.capacity, options.max_serial_size)
+  devices = DeviceTable.new(key, options.capacity, options.max_serial_size)
   Coalescer { devices, window: options.window }
 }
 

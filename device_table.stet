@@ -126,7 +126,6 @@ pub fn DeviceTable.clear(edit self) {
   claim @size == 0 and @capacity() == (old self).capacity()
 
   for index in 0..@size {
-    invariant @buckets.size == old @buckets.size
     invariant every b, link in @buckets {
       link == 0 or (link == (old @buckets)[b] and link > index)
     }

@@ -85,6 +85,16 @@ pub fn coalesce_window(
     }
   }
 
+  // A device that really came or went is reported.
+  claim if succeeds {
+    every i, event in events {
+      if is_last_for_device(events, i, events.size)
+          and previous.has(event.device) == (event.action is :detach) {
+        result.has(Change { action: event.action, device: event.device })
+      }
+    }
+  }
+
   // No device is mentioned twice, and the manager is never told what it already knows.
   claim if succeeds { result.all_distinct(change => change.device) }
   claim if succeeds {

@@ -18,3 +18,14 @@
 5. An event that doesn't fit is reported, and spoils nothing that was recorded before it.
 6. Someone who doesn't know the key can't choose serial numbers that crowd one bucket.
 7. A cable that never stops jiggling can't keep a window open.
+
+## Other rules
+- Serial numbers are compared byte for byte, and needn't be text. An empty one is allowed, and then
+  only the port tells devices apart.
+- A port is a 64-bit number that the caller chooses, such as a packed bus path.
+- A device that moves to another port is a detach from one and an attach at the other.
+- A device whose events cancel out still counts against the capacity until the window is closed.
+- Only `close` ends a window. An event that's recorded after the deadline joins the overdue window.
+- Events cancel only within a window, so closing early for an overflow can report a device that a
+  full-length window would have left out.
+- A window whose length is zero or less is due at once.

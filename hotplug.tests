@@ -69,6 +69,18 @@ test "an event that overflows spoils nothing, and fits in the next window" {
   expect coalescer.close(_ => false) == [attach("c", 3)]
 }
 
+test "the default options are the ones in README.md" {
+  expect Options {} == Options { window: 100ms, capacity: 1024, max_serial_size: 378 }
+}
+
+test "by default, a window holds 1024 devices with the longest serial numbers, and no more" {
+  var coalescer = Coalescer.new(key)
+  devices = List.filled_by(1024, i => attach(i.zero_pad(378), 1))
+  coalescer.record_all(devices)
+  expect coalescer.record(:attach, "pen", 1, at(0ms)) fails :overflow
+  expect coalescer.close(_ => false) == devices
+}
+
 test "the longest serial number is kept whole, and a longer one is refused" {
   var coalescer = Coalescer.new(key)
   longest = "€".repeat(126)

@@ -22,6 +22,7 @@
 ## Other rules
 - Serial numbers are compared byte for byte, and needn't be text. An empty one is allowed, and then
   only the port tells devices apart.
+- Only the first 16 of the key's 32 bytes are used, so those are the ones that have to be random.
 - A port is a 64-bit number that the caller chooses, such as a packed bus path.
 - A device that moves to another port is a detach from one and an attach at the other.
 - A device whose events cancel out still counts against the capacity until the window is closed.

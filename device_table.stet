@@ -48,6 +48,8 @@ pub type DeviceTable {
         or serial_in(@serials, @entries[i]) != serial_in(@serials, @entries[j])
     }
   }
+  // The key never changes.
+  claim every method { @hash_key() == (old self).hash_key() }
 
 // Allocates all the memory that the table will ever use. There's room for every serial number to be
 // of the longest size, so that long ones can't take the places of other devices.
@@ -58,6 +60,7 @@ pub fn DeviceTable.new(
 ) -> DeviceTable {
   claim result.size == 0 and result.capacity() == capacity
   claim result.max_serial_size == max_serial_size
+  claim result.hash_key() == key[..16]
 
   // SipHash takes half of a key from `clock.random_key`.
   var hash_key: secret [u8; 16] = [0; 16]
@@ -190,6 +193,8 @@ fn bucket_of(hash: u64, bucket_count: Size) -> Size {
 // The claims above are written in terms of these definitions, which are never compiled.
 
 pub spec fn DeviceTable.capacity(self) -> Int { @entries.size }
+
+pub spec fn DeviceTable.hash_key(self) -> [u8] { @key[..] }
 
 // The state that was last put for a device, or none if it isn't in the table.
 pub spec fn DeviceTable.state_of(self, serial: [u8], port: u64) -> Bool? {

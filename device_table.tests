@@ -1,3 +1,8 @@
+import arrays
+
+// No two of its bytes are the same, so a table that drops or repeats one hashes differently.
+pub const counting_key: [u8; 32] = arrays.filled_by(i => u8(i))
+
 const key = [u8(1); 32]
 const other_key = [u8(2); 32]
 
@@ -5,13 +10,13 @@ fn DeviceTable.contents(self) -> List<(Text, u64, Bool)> {
   List.filled_by(@size, i => (@serial_at(i).utf8_lossy(), @port_at(i), @is_attached_at(i)))
 }
 
-fn DeviceTable.longest_chain(self) -> Int {
+pub fn longest_chain(devices: DeviceTable) -> Int {
   var longest = 0
-  for head in @buckets {
+  for head in devices.buckets {
     var link = head, length = 0
     while link != 0 {
       length += 1
-      link = @entries[link - 1].next
+      link = devices.entries[link - 1].next
     }
 
     longest = max(longest, length)
@@ -27,11 +32,14 @@ fn table_of(hash_key: [u8; 32], devices: [(Text, u64)]) -> DeviceTable {
 }
 
 // Does what an attacker who knew the key would do, for a table of 64 devices and 128 buckets.
-fn colliding_devices() -> List<(Text, u64)> {
+pub fn colliding_devices(known_key: [u8; 32]) -> List<(Text, u64)> {
+  var hash_key: [u8; 16] = [0; 16]
+  hash_key.copy_from(known_key[..16])
+
   var found = List<(Text, u64)>(), tried = 0
   while found.size < 64 {
     serial = "evil-{tried}"
-    if siphash.siphash13([1; 16], 1, serial) % 128 == 0 { found.push((serial, 1)) }
+    if siphash.siphash13(hash_key, 1, serial) % 128 == 0 { found.push((serial, 1)) }
     tried += 1
   }
 
@@ -58,24 +66,34 @@ test "clearing a table forgets its devices, and frees all of its room" {
   var devices = DeviceTable.new(key, 2, 3)
   expect devices.put("aaa", 1, true) and devices.put("bbb", 1, true)
   devices.clear()
-  expect devices.size == 0 and devices.longest_chain() == 0
+  expect devices.size == 0 and longest_chain(devices) == 0
   expect devices.put("ccc", 1, true) and devices.put("aaa", 1, false)
   expect devices.contents() == [("ccc", 1, true), ("aaa", 1, false)]
 }
 
 test "devices that share a bucket are all found again" {
-  colliding = colliding_devices()
+  colliding = colliding_devices(key)
   var devices = table_of(key, colliding)
-  expect devices.longest_chain() == 64
+  expect longest_chain(devices) == 64
   for (serial, port) in colliding { expect devices.put(serial, port, false) }
   expect devices.contents() == colliding.map(((serial, port)) => (serial, port, false))
 }
 
 test "serial numbers that crowd a bucket under one key are spread out under another" {
-  expect table_of(other_key, colliding_devices()).longest_chain() <= 4
+  expect longest_chain(table_of(other_key, colliding_devices(key))) <= 4
+}
+
+// By chance alone, about one key in 50 gives a chain of 5, and fewer than one in a million gives 9.
+test "an attacker who has one bit of the key wrong can't crowd a bucket" {
+  colliding = colliding_devices(counting_key)
+  for bit in 0..128 {
+    var real_key = counting_key
+    real_key[bit / 8] ^= 1 << (bit % 8)
+    expect longest_chain(table_of(real_key, colliding)) <= 8
+  }
 }
 
 test "one serial number on many ports is spread out" {
   clones = List.filled_by(64, i => (copy "0000", u64(i) << 32))
-  expect table_of(key, clones).longest_chain() <= 4
+  expect longest_chain(table_of(key, clones)) <= 4
 }

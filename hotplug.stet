@@ -45,11 +45,14 @@ pub type Coalescer {
 }
   // No event is left waiting without a deadline.
   claim (@deadline is none) == (@devices.size == 0)
+  // Every window is hashed with the key that the caller gave.
+  claim every method { @hash_key() == (old self).hash_key() }
 
 // Allocates all the memory that recording will need. Get the key from `clock.random_key()`, since
-// anyone who knows it can choose serial numbers that make recording slow.
+// anyone who knows its first 16 bytes can choose serial numbers that make recording slow.
 pub fn Coalescer.new(key: secret [u8; 32], options: Options = Options {}) -> Coalescer {
   claim result.options() == options and result.is_empty()
+  claim result.hash_key() == key[..16]
 
   devices = DeviceTable.new(key, options.capacity, options.max_serial_size)
   Coalescer { devices, window: options.window }
@@ -149,6 +152,8 @@ pub spec fn Coalescer.last_action(self, serial: [u8], port: u64) -> Action? {
 
 // How many different devices have had an event in the open window.
 pub spec fn Coalescer.device_count(self) -> Int { @devices.size }
+
+spec fn Coalescer.hash_key(self) -> [u8] { @devices.hash_key() }
 
 pub spec fn Coalescer.is_empty(self) -> Bool {
   @device_count() == 0

@@ -1,3 +1,5 @@
+import ./device_table { colliding_devices, counting_key, longest_chain }
+
 const key = [u8(7); 32]
 
 fn at(elapsed: Duration) -> MonotonicTime { MonotonicTime.distant_past() + 1h + elapsed }
@@ -138,4 +140,25 @@ test "a window of no length is due at once, even at the ends of time" {
   now = each(MonotonicTime.distant_past(), at(0ms), MonotonicTime.distant_future())
   coalescer.record(:attach, "pen", 1, now)
   expect coalescer.is_due(now)
+}
+
+// Records the devices in each of three windows, and returns each window's longest chain.
+fn longest_chains(real_key: [u8; 32], devices: [(Text, u64)]) -> List<Int> {
+  var coalescer = Coalescer.new(real_key, Options { capacity: devices.size }), chains = List<Int>()
+  for _ in 0..3 {
+    for (serial, port) in devices { coalescer.record(:attach, serial, port, at(0ms)) }
+    chains.push(longest_chain(coalescer.devices))
+    expect coalescer.close(_ => false).size == devices.size
+  }
+
+  chains
+}
+
+test "every window is hashed with the caller's key" {
+  expect longest_chains(counting_key, colliding_devices(counting_key)) == [64, 64, 64]
+}
+
+test "an attacker who guesses the wrong key can't crowd a bucket in any window" {
+  guess = each([u8(0); 32], [u8(255); 32], key)
+  expect longest_chains(counting_key, colliding_devices(guess)).all(chain => chain <= 4)
 }

@@ -32,6 +32,8 @@ pub type DeviceTable {
   pub readonly max_serial_size: u16,
 }
   claim @size <= @entries.size, 1 <= @entries.size < 1 << 32, @buckets.size.is_power_of_two()
+  // With two buckets or more for each entry, most chains have one entry or none.
+  claim 2 * @entries.size <= @buckets.size < 4 * @entries.size
   claim @serials.size == @entries.size * @max_serial_size
   claim @serials_used <= @size * @max_serial_size, @serials_used <= @serials.size
   claim every i in 0..@size {
@@ -66,7 +68,6 @@ pub fn DeviceTable.new(
   var hash_key: secret [u8; 16] = [0; 16]
   hash_key.copy_from(key[..16])
 
-  // With two buckets or more for each entry, most chains have one entry or none.
   bucket_count = 2 << (capacity - 1).bit_width()
   DeviceTable {
     key: hash_key,
@@ -181,11 +182,15 @@ fn DeviceTable.find(self, hash: u64, serial: [u8], port: u64) -> Size? {
 }
 
 fn hash_of(key: secret [u8; 16], serial: [u8], port: u64) -> u64 {
+  // Any part that was left out could be varied freely, to collide under every key.
+  claim result == siphash.siphash_with_prefix_spec(key[..], port, serial, 1, 3)
+
   siphash.siphash13(reveal key, port, serial)
 }
 
 fn bucket_of(hash: u64, bucket_count: Size) -> Size {
   require bucket_count.is_power_of_two()
+  claim result == hash % bucket_count
 
   Size(hash & u64(bucket_count - 1))
 }

@@ -10,6 +10,8 @@ fn DeviceTable.contents(self) -> List<(Text, u64, Bool)> {
   List.filled_by(@size, i => (@serial_at(i).utf8_lossy(), @port_at(i), @is_attached_at(i)))
 }
 
+// With 64 devices in 128 buckets, chance alone gives a chain of 5 about one time in 50, and a chain
+// of 9 less than one time in a million. So the tests that build many tables allow 8.
 pub fn longest_chain(devices: DeviceTable) -> Int {
   var longest = 0
   for head in devices.buckets {
@@ -26,7 +28,8 @@ pub fn longest_chain(devices: DeviceTable) -> Int {
 }
 
 fn table_of(hash_key: [u8; 32], devices: [(Text, u64)]) -> DeviceTable {
-  var devices_table = DeviceTable.new(hash_key, devices.size, 16)
+  longest = devices.map(((serial, _)) => serial.size).max() else 0
+  var devices_table = DeviceTable.new(hash_key, devices.size, u16(longest))
   for (serial, port) in devices { expect devices_table.put(serial, port, true) }
   devices_table
 }
@@ -83,7 +86,6 @@ test "serial numbers that crowd a bucket under one key are spread out under anot
   expect longest_chain(table_of(other_key, colliding_devices(key))) <= 4
 }
 
-// By chance alone, about one key in 50 gives a chain of 5, and fewer than one in a million gives 9.
 test "an attacker who has one bit of the key wrong can't crowd a bucket" {
   colliding = colliding_devices(counting_key)
   for bit in 0..128 {
@@ -96,4 +98,31 @@ test "an attacker who has one bit of the key wrong can't crowd a bucket" {
 test "one serial number on many ports is spread out" {
   clones = List.filled_by(64, i => (copy "0000", u64(i) << 32))
   expect longest_chain(table_of(key, clones)) <= 4
+}
+
+test "ports that differ in only a few bits are spread out, wherever those are" {
+  for shift in 0..=58 {
+    clones = List.filled_by(64, i => (copy "0000", u64(i) << shift))
+    expect longest_chain(table_of(key, clones)) <= 8
+  }
+}
+
+// 64 serial numbers that are the same but for one byte.
+fn look_alikes(size: Int, differing_at: Int) -> List<(Text, u64)> {
+  (before, after) = ("x".repeat(differing_at), "x".repeat(size - differing_at - 1))
+  List.filled_by(64, i => ("{before}{Char(u8(48 + i))}{after}", u64(1)))
+}
+
+test "serial numbers that differ in only one byte are spread out, wherever it is" {
+  for at in 0..378 {
+    expect longest_chain(table_of(key, look_alikes(378, at))) <= 8
+  }
+
+  expect longest_chain(table_of(key, look_alikes(65_535, 65_534))) <= 8
+}
+
+test "serial numbers that differ only in their padding are spread out" {
+  padding = each("\0", " ")
+  padded = List.filled_by(64, i => ("pen" + padding.repeat(i), u64(1)))
+  expect longest_chain(table_of(key, padded)) <= 8
 }

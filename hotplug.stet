@@ -5,6 +5,7 @@ pub module
 
 must not panic
 
+import cost
 import ./device_table { DeviceTable }
 
 pub type Action = attach | detach
@@ -64,6 +65,9 @@ pub fn Coalescer.record(edit self, action: Action, serial: [u8], port: u64, now:
   claim never allocates
   claim never frees
   claim terminates
+
+  // Devices in other buckets add no work, however many there are.
+  claim cost.steps() <= ((old self).bucket_size(serial, port) + 2) * (serial.size + 16)
 
   spec is_new = (old self).last_action(serial, port) is none
   spec is_full = (old self).device_count() == (old self).options().capacity
@@ -154,6 +158,11 @@ pub spec fn Coalescer.last_action(self, serial: [u8], port: u64) -> Action? {
 pub spec fn Coalescer.device_count(self) -> Int { @devices.size }
 
 spec fn Coalescer.hash_key(self) -> [u8] { @devices.hash_key() }
+
+// How many of the open window's devices hash to the same bucket as this one.
+spec fn Coalescer.bucket_size(self, serial: [u8], port: u64) -> Int {
+  @devices.bucket_size(serial, port)
+}
 
 pub spec fn Coalescer.is_empty(self) -> Bool {
   @device_count() == 0

@@ -102,6 +102,9 @@ pub fn Coalescer.record(edit self, action: Action, serial: [u8], port: u64, now:
 
 // Whether it's time to call `close`.
 pub fn Coalescer.is_due(self, now: MonotonicTime) -> Bool {
+  claim if @is_empty() { not result }
+  claim if @deadline is some(deadline) { result == (now >= deadline) }
+
   @deadline is some(deadline) and now >= deadline
 }
 

@@ -129,6 +129,14 @@ test "an event that's late joins the overdue window" {
   expect coalescer.close(_ => false) == [attach("pen", 1), attach("disk", 2)]
 }
 
+test "a full window falls due, and stays due however long the manager takes" {
+  var coalescer = Coalescer.new(key)
+  coalescer.record_all(List.filled_by(1024, i => attach("pen", u64(i))))
+  expect coalescer.record(:attach, "disk", 1, at(99ms)) fails :overflow
+  expect not coalescer.is_due(at(99ms))
+  expect coalescer.is_due(each(at(100ms), at(1h), at(24h * 365), MonotonicTime.distant_future()))
+}
+
 test "a refused event doesn't open a window" {
   var coalescer = Coalescer.new(key, Options { max_serial_size: 2 })
   expect coalescer.record(:attach, "pen", 1, at(0ms)) fails :serial_too_long

@@ -116,6 +116,37 @@ pub fn coalesce_window(
   coalescer.close(device => previous.has(device))
 }
 
+// A cable that never stops jiggling can't keep a window open, or close it early. The events' times
+// needn't be in order, and those that are refused count for nothing.
+pub fn is_due_after(edit coalescer: Coalescer, events: [Event], now: MonotonicTime) -> Bool {
+  proved require coalescer.is_empty()
+
+  spec options = (old coalescer).options()
+  spec opener = first_that_fits(events, options.max_serial_size)
+
+  // Once a window's length has passed since its first event, it's due, and it stays due.
+  claim if opener is some(i) and now - events[i].time >= options.window { result }
+
+  // It isn't due before that, unless the deadline would be past the end of the clock.
+  claim if result {
+    opener is some(i)
+      and (now - events[i].time >= options.window or now == MonotonicTime.distant_future())
+  }
+
+  for done, event in events {
+    invariant coalescer.options() == options
+    invariant if opener is some(i) and i < done {
+      coalescer.deadline == some(events[i].time + options.window)
+    } else {
+      coalescer.is_empty()
+    }
+
+    coalescer.record(event.action, event.device.serial, event.device.port, event.time) catch _ {}
+  }
+
+  coalescer.is_due(now)
+}
+
 // Closes the window, and applies its changes.
 fn catch_up(edit coalescer: Coalescer, edit attached: Set<Device>) {
   claim coalescer.is_empty() and coalescer.options() == (old coalescer).options()
@@ -149,4 +180,8 @@ spec fn is_last_for_device(events: [Event], index: Int, end: Int) -> Bool {
   require 0 <= index < end <= events.size
 
   every later in index + 1..end { events[later].device != events[index].device }
+}
+
+spec fn first_that_fits(events: [Event], max_serial_size: Int) -> Int? {
+  events.find_where(event => event.device.serial.size <= max_serial_size)
 }

@@ -33,3 +33,10 @@ test "one window mentions only the devices that came or went" {
   expect changes.map(change => "{change.action} {change.device.serial.utf8_lossy()}")
     == ["detach disk", "attach hub"]
 }
+
+test "a window is due 100 ms after its first event, whatever comes later or overflows" {
+  var coalescer = Coalescer.new([0; 32], Options { capacity: each(1, 8) })
+  ms = each(0, 99, 100, 400, 1 << 40)
+  now = MonotonicTime.distant_past() + 1ms * ms
+  expect is_due_after(edit coalescer, sample_events(), now) == (ms >= 100)
+}

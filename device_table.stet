@@ -101,6 +101,15 @@ pub fn DeviceTable.put(edit self, serial: [u8], port: u64, is_attached: Bool) ->
     }
   }
 
+  // A new device goes at the end, and no other moves.
+  claim if result { @index_of(serial, port) == some(known else old @size) }
+  claim every other_serial: List<u8> {
+    every other_port: u64 {
+      (other_serial == serial and other_port == port)
+        or @index_of(other_serial, other_port) == (old self).index_of(other_serial, other_port)
+    }
+  }
+
   claim cost.steps() <= ((old self).bucket_size(serial, port) + 2) * (serial.size + 16)
 
   hash = hash_of(@key, serial, port)

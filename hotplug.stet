@@ -93,6 +93,17 @@ pub fn Coalescer.record(edit self, action: Action, serial: [u8], port: u64, now:
       or @last_action(other.serial, other.port) == (old self).last_action(other.serial, other.port)
   }
 
+  // A new device joins the end of the line, and no other loses its place.
+  claim if succeeds {
+    @position(serial, port)
+      == some((old self).position(serial, port) else (old self).device_count())
+  }
+
+  claim every other: Device {
+    (other.serial == serial and other.port == port)
+      or @position(other.serial, other.port) == (old self).position(other.serial, other.port)
+  }
+
   if serial.size > @devices.max_serial_size { fail :serial_too_long }
   if not @devices.put(serial, port, action is :attach) { fail :overflow }
 
@@ -121,11 +132,13 @@ pub fn Coalescer.close(edit self, was_attached: fn(Device) -> Bool) -> List<Chan
   }
 
   claim result.all_distinct(change => change.device)
+  claim (old self).are_in_order(result)
   claim @is_empty() and @options() == (old self).options()
 
   var changes = List<Change>()
   for index in 0..@devices.size {
     invariant changes.all_distinct(change => change.device)
+    invariant @are_in_order(changes)
     invariant every change: Change {
       changes.has(change)
         == (@devices.index_of(change.device.serial, change.device.port) is some(at)
@@ -155,6 +168,26 @@ fn action_for(is_attached: Bool) -> Action {
 // A device's last event in the open window, or none if it has had none.
 pub spec fn Coalescer.last_action(self, serial: [u8], port: u64) -> Action? {
   action_for(try @devices.state_of(serial, port))
+}
+
+// How many devices were seen before this one in the open window, or none if it hasn't been seen.
+pub spec fn Coalescer.position(self, serial: [u8], port: u64) -> Int? {
+  claim (result is none) == (@last_action(serial, port) is none)
+  claim if result is some(at) { 0 <= at < @device_count() }
+
+  @devices.index_of(serial, port)
+}
+
+pub spec fn Coalescer.are_in_order(self, changes: [Change]) -> Bool {
+  every j, later in changes {
+    every earlier in changes[..j] { @was_seen_before(earlier.device, later.device) }
+  }
+}
+
+pub spec fn Coalescer.was_seen_before(self, a: Device, b: Device) -> Bool {
+  @position(a.serial, a.port) is some(first)
+    and @position(b.serial, b.port) is some(second)
+    and first < second
 }
 
 // How many different devices have had an event in the open window.

@@ -61,6 +61,17 @@ test "a hub that bounces is still reported before the devices behind it" {
   expect coalesce([], [hub, pen, detach("hub", 1), hub]) == [hub, pen]
 }
 
+test "a large window keeps the order of first events, and not of last events, names or ports" {
+  firsts = List.filled_by(500, i => {
+    (serial, port) = ("{i * 211 % 500}", u64(i * 7 % 13))
+    if i % 3 == 0 { detach(serial, port) } else { attach(serial, port) }
+  })
+
+  leaving = firsts.filter(change => change.action is :detach)
+  before = leaving.map(change => Change { ..change, action: :attach })
+  expect coalesce(before, firsts + firsts.reversed()) == firsts
+}
+
 test "an event that overflows spoils nothing, and fits in the next window" {
   var coalescer = Coalescer.new(key, Options { capacity: 2 })
   coalescer.record_all([attach("a", 1), attach("b", 2)])

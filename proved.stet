@@ -101,8 +101,32 @@ pub fn coalesce_window(
     every change in result { previous.has(change.device) == (change.action is :detach) }
   }
 
+  // Changes come in the order of their devices' first events, and each device has one.
+  claim if succeeds {
+    every change in result { first_event(events, change.device) < events.size }
+  }
+
+  claim if succeeds {
+    every j, later in result {
+      every earlier in result[..j] {
+        first_event(events, earlier.device) < first_event(events, later.device)
+      }
+    }
+  }
+
   for done, event in events {
     invariant coalescer.options() == options and coalescer.device_count() <= done
+    invariant every device: Device {
+      (coalescer.position(device.serial, device.port) is not none)
+        == (first_event(events, device) < done)
+    }
+
+    invariant every a: Device {
+      every b: Device {
+        if coalescer.was_seen_before(a, b) { first_event(events, a) < first_event(events, b) }
+      }
+    }
+
     invariant every i in 0..done {
       if is_last_for_device(events, i, done) {
         coalescer.last_action(events[i].device.serial, events[i].device.port)
@@ -184,4 +208,9 @@ spec fn is_last_for_device(events: [Event], index: Int, end: Int) -> Bool {
 
 spec fn first_that_fits(events: [Event], max_serial_size: Int) -> Int? {
   events.find_where(event => event.device.serial.size <= max_serial_size)
+}
+
+// The index of a device's first event, or the number of events if it has none.
+spec fn first_event(events: [Event], device: Device) -> Int {
+  events.find_where(event => event.device == device) else events.size
 }

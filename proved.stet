@@ -158,7 +158,6 @@ pub fn is_due_after(edit coalescer: Coalescer, events: [Event], now: MonotonicTi
   }
 
   for done, event in events {
-    invariant coalescer.options() == options
     invariant if opener is some(i) and i < done {
       coalescer.deadline == some(events[i].time + options.window)
     } else {

@@ -51,19 +51,48 @@ To build that or the demo, run `stet build bench/main.stet -o tmp/bench` or
 `stet build demo/main.stet -o tmp/demo`.
 
 ## What's proved
-The first three are in proved.stet, for a manager that keeps its devices in a Set.
+These are in proved.stet, for a manager that keeps its devices in a Set.
 - Applying the changes leaves the same devices as applying every raw event in order, however
-  deadlines and overflows cut the events into windows. Events may repeat or contradict each other.
-- A device that wasn't attached, and whose last event in a window is a detach, isn't mentioned.
-- A window mentions a device at most once, and never tells the manager what it already knows.
-- `record` never allocates or frees memory, and always ends.
+  deadlines and overflows cut the events into windows. Events may repeat or contradict each other,
+  but no serial number may be too long.
+- A device that wasn't attached, and whose last event in a window is a detach, isn't mentioned. One
+  that really came or went is.
+- A window mentions a device at most once, only if it had an event, and never tells the manager what
+  it already knows.
+- Changes come in the order that their devices were first seen in the window.
+- `is_due` is true from one window's length after the first event that was accepted, whatever events
+  follow, and until the window is closed. It's false before that, except at the clock's last moment.
+
+These are claims on the calls themselves.
 - `record` refuses an event exactly when its serial number is too long, or its device is new and the
   window is at capacity. A refusal changes nothing.
 - A window's first event sets its deadline, and later events don't move it.
+- In every window, a device's bucket comes from SipHash-1-3 of its whole port and serial number,
+  keyed with the first 16 bytes of your key. There are at least twice as many buckets as `capacity`.
+- `record` always ends. Its work is limited by the serial number's length and the number of devices
+  in the same bucket, however many others there are.
+- `record` never allocates or frees memory.
 - No call panics, unless memory runs out in `new` or `close`, or your own `was_attached` panics.
 
+## Where the proofs stop
+- That nobody can crowd a bucket without the key isn't proved. It rests on SipHash-1-3, and on your
+  key being random and secret.
+- What `close` returns is proved for the `was_attached` functions in this repository, and not for
+  yours. Yours has to say truly whether you have the device.
+- Nothing closes a window for you. A manager that never asks `is_due` can keep one open forever.
+- The limit on `record`'s work counts steps, and not time.
+- The compiler checks that `record` doesn't use the heap in this package's own build. It doesn't
+  check that again in your program, or in JavaScript.
+- The proofs assume the claims of Stet's standard library, including its SipHash.
+
 ## What's only tested
-- Changes come in the order that their devices were first seen in the window.
-- `is_due` turns true at the deadline.
-- Serial numbers that were chosen to share a bucket under one key are spread out under another. That
-  nobody can choose them without the key rests on SipHash-1-3.
+- The default options are those in the table above.
+- Devices are spread over the buckets when they were chosen to collide under another key, even one
+  that's a single bit away, and when their serial numbers or ports are nearly the same.
+- A refusal's message names the option that caused it.
+- The demo's manager loses no event, and the benchmark's windows of up to a million devices give the
+  right changes. The figures for time and memory above aren't checked.
+
+## What's checked at run time
+Only that `capacity` is at least 1 and less than 2^32. That's done in your code, where you build the
+`Options`, and panics if it fails. Use `Capacity.of(n)` for a number from outside.

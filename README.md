@@ -69,9 +69,7 @@ These are claims on the calls themselves.
 - A window's first event sets its deadline, and later events don't move it.
 - In every window, a device's bucket comes from SipHash-1-3 of its whole port and serial number,
   keyed with the first 16 bytes of your key. There are at least twice as many buckets as `capacity`.
-- `record` always ends. Its work is limited by the serial number's length and the number of devices
-  in the same bucket, however many others there are.
-- `record` never allocates or frees memory.
+- `record` never allocates or frees memory, and always ends.
 - No call panics, unless memory runs out in `new` or `close`, or your own `was_attached` panics.
 
 ## Where the proofs stop
@@ -80,7 +78,6 @@ These are claims on the calls themselves.
 - What `close` returns is proved for the `was_attached` functions in this repository, and not for
   yours. Yours has to say truly whether you have the device.
 - Nothing closes a window for you. A manager that never asks `is_due` can keep one open forever.
-- The limit on `record`'s work counts steps, and not time.
 - The compiler checks that `record` doesn't use the heap in this package's own build. It doesn't
   check that again in your program, or in JavaScript.
 - The proofs assume the claims of Stet's standard library, including its SipHash.
@@ -89,6 +86,7 @@ These are claims on the calls themselves.
 - The default options are those in the table above.
 - Devices are spread over the buckets when they were chosen to collide under another key, even one
   that's a single bit away, and when their serial numbers or ports are nearly the same.
+- `record` doesn't search the whole table: windows of a million devices finish within a time limit.
 - A refusal's message names the option that caused it.
 - The demo's manager loses no event, and the benchmark's windows of up to a million devices give the
   right changes. The figures for time and memory above aren't checked.

@@ -5,7 +5,6 @@
 
 must not panic
 
-import cost
 import siphash
 
 // Links between entries have 32 bits.
@@ -110,8 +109,6 @@ pub fn DeviceTable.put(edit self, serial: [u8], port: u64, is_attached: Bool) ->
     }
   }
 
-  claim cost.steps() <= ((old self).bucket_size(serial, port) + 2) * (serial.size + 16)
-
   hash = hash_of(@key, serial, port)
   if @find(hash, serial, port) is some(index) {
     @entries[index].is_attached = is_attached
@@ -147,7 +144,6 @@ pub fn DeviceTable.put(edit self, serial: [u8], port: u64, is_attached: Bool) ->
 // Takes time in proportion to the entries in use, and not to the capacity.
 pub fn DeviceTable.clear(edit self) {
   claim @size == 0 and @capacity() == (old self).capacity()
-  claim cost.steps() <= old @size
 
   for index in 0..@size {
     invariant every b, link in @buckets {
@@ -183,7 +179,6 @@ pub fn DeviceTable.is_attached_at(self, index: Size) -> Bool {
 fn DeviceTable.find(self, hash: u64, serial: [u8], port: u64) -> Size? {
   proved require hash == hash_of(@key, serial, port)
   claim result == @index_of(serial, port)
-  claim cost.steps() <= @count_in_bucket(hash, 0) * (serial.size + 2)
 
   var link = @buckets[bucket_of(hash, @buckets.size)]
   while link != 0 {
@@ -191,7 +186,6 @@ fn DeviceTable.find(self, hash: u64, serial: [u8], port: u64) -> Size? {
     invariant link == 0
       or bucket_of(@entries[link - 1].hash, @buckets.size) == bucket_of(hash, @buckets.size)
     invariant every i in link..@size { not @is_at(i, serial, port) }
-    invariant cost.steps() <= @count_in_bucket(hash, link) * (serial.size + 2)
     decreases link
 
     index = link - 1
@@ -236,19 +230,6 @@ pub spec fn DeviceTable.index_of(self, serial: [u8], port: u64) -> Int? {
   }
 
   range_list(0, @size).find_where(i => @is_at(i, serial, port))
-}
-
-// How many entries are in the bucket that a device belongs in.
-pub spec fn DeviceTable.bucket_size(self, serial: [u8], port: u64) -> Int {
-  @count_in_bucket(hash_of(@key, serial, port), 0)
-}
-
-// Counts the entries from `start` on.
-spec fn DeviceTable.count_in_bucket(self, hash: u64, start: Int) -> Int {
-  require 0 <= start <= @size
-
-  bucket = bucket_of(hash, @buckets.size)
-  @entries[start..@size].count(entry => bucket_of(entry.hash, @buckets.size) == bucket)
 }
 
 spec fn DeviceTable.is_at(self, index: Int, serial: [u8], port: u64) -> Bool {

@@ -1,7 +1,8 @@
-import arrays
-
 // No two of its bytes are the same, so a table that drops or repeats one hashes differently.
-pub const counting_key: [u8; 32] = arrays.filled_by(i => u8(i))
+pub const counting_key: [u8; 32] = [
+  0, 1, 2, 3, 4, 5, 6, 7, 8, 9, 10, 11, 12, 13, 14, 15,
+  16, 17, 18, 19, 20, 21, 22, 23, 24, 25, 26, 27, 28, 29, 30, 31,
+]
 
 const key = [u8(1); 32]
 const other_key = [u8(2); 32]

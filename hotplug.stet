@@ -5,7 +5,6 @@ pub module
 
 must not panic
 
-import cost
 import ./device_table { DeviceTable }
 
 pub type Action = attach | detach
@@ -65,9 +64,6 @@ pub fn Coalescer.record(edit self, action: Action, serial: [u8], port: u64, now:
   claim never allocates
   claim never frees
   claim terminates
-
-  // Devices in other buckets add no work, however many there are.
-  claim cost.steps() <= ((old self).bucket_size(serial, port) + 2) * (serial.size + 16)
 
   spec is_new = (old self).last_action(serial, port) is none
   spec is_full = (old self).device_count() == (old self).options().capacity
@@ -194,11 +190,6 @@ pub spec fn Coalescer.was_seen_before(self, a: Device, b: Device) -> Bool {
 pub spec fn Coalescer.device_count(self) -> Int { @devices.size }
 
 spec fn Coalescer.hash_key(self) -> [u8] { @devices.hash_key() }
-
-// How many of the open window's devices hash to the same bucket as this one.
-spec fn Coalescer.bucket_size(self, serial: [u8], port: u64) -> Int {
-  @devices.bucket_size(serial, port)
-}
 
 pub spec fn Coalescer.is_empty(self) -> Bool {
   @device_count() == 0

@@ -40,7 +40,7 @@ pub type DeviceTable {
     @entries[i].serial_start + @entries[i].serial_size <= @serials_used
   }
   claim every i in 0..@size {
-    @entries[i].hash == hash_of(@key, serial_in(@serials, @entries[i]), @entries[i].port)
+    @entries[i].hash == hash_spec(@key, serial_in(@serials, @entries[i]), @entries[i].port)
   }
   claim are_chained(@buckets, @entries, @size)
   // No device has two entries.
@@ -177,7 +177,7 @@ pub fn DeviceTable.is_attached_at(self, index: Size) -> Bool {
 }
 
 fn DeviceTable.find(self, hash: u64, serial: [u8], port: u64) -> Size? {
-  proved require hash == hash_of(@key, serial, port)
+  proved require hash == hash_spec(@key, serial, port)
   claim result == @index_of(serial, port)
 
   var link = @buckets[bucket_of(hash, @buckets.size)]
@@ -198,8 +198,7 @@ fn DeviceTable.find(self, hash: u64, serial: [u8], port: u64) -> Size? {
 }
 
 fn hash_of(key: secret [u8; 16], serial: [u8], port: u64) -> u64 {
-  // Any part that was left out could be varied freely, to collide under every key.
-  claim result == siphash.siphash_with_prefix_spec(key[..], port, serial, 1, 3)
+  claim result == hash_spec(key, serial, port)
 
   siphash.siphash13(reveal key, port, serial)
 }
@@ -236,6 +235,13 @@ spec fn DeviceTable.is_at(self, index: Int, serial: [u8], port: u64) -> Bool {
   0 <= index < @size
     and @entries[index].port == port
     and serial_in(@serials, @entries[index]) == serial
+}
+
+// Any part that was left out could be varied freely, to collide under every key.
+//
+// Claims name this and not `hash_of`, or an importer couldn't prove that the table never panics.
+spec fn hash_spec(key: secret [u8; 16], serial: [u8], port: u64) -> u64 {
+  siphash.siphash_with_prefix_spec(key[..], port, serial, 1, 3)
 }
 
 spec fn serial_in(serials: [u8], entry: Entry) -> [u8] {

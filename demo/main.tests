@@ -24,3 +24,18 @@ test "no event is lost when every window overflows" {
 
   expect manager.attached.map(device => device.port).sorted() == [1, 11]
 }
+
+test "a serial number that's too long doesn't stop the manager" {
+  var stdout = FakeStdout.new(), manager = Manager {}, coalescer = Coalescer.new([0; 32])
+  now = Clock.monotonic()
+  with Console = edit stdout, Log = FakeLog.new() {
+    for port, serial in [copy "hub", "x".repeat(379), copy "pen"] {
+      event = BusEvent { after: 0ms, action: :attach, serial, port: u64(port) }
+      manager.handle(edit coalescer, event, now)
+    }
+
+    manager.catch_up(edit coalescer)
+  }
+
+  expect stdout.out.utf8_lossy().lines() == ["attach hub on port 0", "attach pen on port 2"]
+}

@@ -39,3 +39,30 @@ test "a serial number that's too long doesn't stop the manager" {
 
   expect stdout.out.utf8_lossy().lines() == ["attach hub on port 0", "attach pen on port 2"]
 }
+
+// There are few devices, so that events often name the same one.
+type SerialSize = Int where 0 <= it <= 3
+type Port = u64 where it < 2
+type Pause = Int where 0 <= it <= 150
+
+test "whatever the bus sends, the manager ends up with every device whose serial number fits" (
+  steps: List<(Action, SerialSize, Port, Pause)>,
+) {
+  var coalescer = Coalescer.new([0; 32], Options { capacity: 2, max_serial_size: 2 })
+  var manager = Manager {}, expected = Set<Device>(), now = Clock.monotonic()
+  with Console = FakeStdout.new(), Log = FakeLog.new() {
+    for (action, size, port, pause) in steps {
+      serial = "x".repeat(size)
+      now += 1ms * pause
+      manager.handle(edit coalescer, BusEvent { after: 0ms, action, serial, port }, now)
+
+      device = Device { serial: serial.bytes, port }
+      _ = expected.swap_remove(device)
+      if action is :attach and size <= 2 { expected.add(device) }
+    }
+
+    manager.catch_up(edit coalescer)
+  }
+
+  expect manager.attached == expected
+}

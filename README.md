@@ -36,8 +36,9 @@ fn main() {
 | `deadline`, `is_due(now)` | Say when to close the window. The package has no timer, so wait for your next event or the deadline, whichever is first. |
 | `close(was_attached)` | Ends the window, and returns its changes in a new list. `was_attached` says whether you have a device, so apply each window's changes before you close the next. |
 
-After an `:overflow`, close the window and record the event again. It then always fits.
-demo/main.stet is a manager that does that, and keeps to the deadlines.
+Catch both refusals, or one hostile device can stop your manager. After an `:overflow`, close the
+window and record the event again. It then always fits. After `:serial_too_long`, log the event and
+go on. demo/main.stet is a manager that does both. It plays a made-up burst, so it has no timer.
 
 | Option | Default | Meaning |
 |-|-|-|
@@ -88,8 +89,9 @@ These are claims on the calls themselves.
   that's a single bit away, and when their serial numbers or ports are nearly the same.
 - `record` doesn't search the whole table: windows of a million devices finish within a time limit.
 - A refusal's message names the option that caused it.
-- The demo's manager loses no event, and the benchmark's windows of up to a million devices give the
-  right changes. The figures for time and memory above aren't checked.
+- The demo's manager loses no event whose serial number fits, and logs the others.
+- The benchmark's windows of up to a million devices give the right changes. The figures for time
+  and memory above aren't checked.
 
 ## What's checked at run time
 Only that `capacity` is at least 1 and less than 2^32. That's done in your code, where you build the

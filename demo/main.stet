@@ -22,10 +22,16 @@ fn Manager.catch_up(edit self, edit coalescer: Coalescer) {
 
 fn Manager.handle(edit self, edit coalescer: Coalescer, event: BusEvent, now: MonotonicTime) {
   if coalescer.is_due(now) { @catch_up(edit coalescer) }
-  coalescer.record(event.action, event.serial, event.port, now) catch :overflow {
-    // Ending the window early makes room, so no event is lost.
-    @catch_up(edit coalescer)
-    coalescer.record(event.action, event.serial, event.port, now)
+  coalescer.record(event.action, event.serial, event.port, now) catch refusal {
+    match refusal {
+      :overflow => {
+        // Ending the window early makes room, so no event is lost.
+        @catch_up(edit coalescer)
+        coalescer.record(event.action, event.serial, event.port, now)
+      }
+      // One hostile device mustn't stop the manager from hearing of the others.
+      :serial_too_long => Log.line("ignored a device on port {event.port}: {refusal}")
+    }
   }
 }
 

@@ -27,8 +27,9 @@ test "no event is lost when every window overflows" {
 
 test "a serial number that's too long doesn't stop the manager" {
   var stdout = FakeStdout.new(), manager = Manager {}, coalescer = Coalescer.new([0; 32])
+  var log = FakeLog.new()
   now = Clock.monotonic()
-  with Console = edit stdout, Log = FakeLog.new() {
+  with Console = edit stdout, Log = edit log {
     for port, serial in [copy "hub", "x".repeat(379), copy "pen"] {
       event = BusEvent { after: 0ms, action: :attach, serial, port: u64(port) }
       manager.handle(edit coalescer, event, now)
@@ -38,6 +39,8 @@ test "a serial number that's too long doesn't stop the manager" {
   }
 
   expect stdout.out.utf8_lossy().lines() == ["attach hub on port 0", "attach pen on port 2"]
+  expect log.lines
+    == [`ignored a device on port 1: "the serial number is longer than max_serial_size"`]
 }
 
 // There are few devices, so that events often name the same one.

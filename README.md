@@ -52,10 +52,11 @@ To build that or the demo, run `stet build bench/main.stet -o tmp/bench` or
 `stet build demo/main.stet -o tmp/demo`.
 
 ## What's proved
-These are in proved.stet, for a manager that keeps its devices in a Set.
+These are in proved.stet, for a manager that keeps its devices in a Set, and that handles refusals as
+described above.
 - Applying the changes leaves the same devices as applying every raw event in order, however
-  deadlines and overflows cut the events into windows. Events may repeat or contradict each other,
-  but no serial number may be too long.
+  deadlines and overflows cut the events into windows. Events may repeat or contradict each other.
+  A device whose serial number is too long stays as it was, and affects no other.
 - A device that wasn't attached, and whose last event in a window is a detach, isn't mentioned. One
   that really came or went is.
 - A window mentions a device at most once, only if it had an event, and never tells the manager what

@@ -19,7 +19,7 @@ pub fn replay(previous: Set<Device>, events: [Event]) -> Set<Device> {
 }
 
 // A manager behind a coalescer ends up with the same devices, however the deadlines and overflows
-// cut the events into windows.
+// cut the events into windows. A serial number that's too long affects no other device.
 pub fn replay_coalesced(
   edit coalescer: Coalescer,
   previous: Set<Device>,
@@ -29,27 +29,36 @@ pub fn replay_coalesced(
 
   spec max_serial_size = (old coalescer).options().max_serial_size
 
+  claim succeeds
   claim if succeeds and replay(previous, events) returns expected {
-    every device: Device { result.has(device) == expected.has(device) }
+    every device: Device {
+      if device.serial.size <= max_serial_size {
+        result.has(device) == expected.has(device)
+      } else {
+        result.has(device) == previous.has(device)
+      }
+    }
   }
-
-  claim fails == events.any(event => event.device.serial.size > max_serial_size)
 
   var attached = copy previous
   for i, event in events {
     invariant coalescer.options().max_serial_size == max_serial_size
-    invariant every done in events[..i] { done.device.serial.size <= max_serial_size }
     invariant if replay.given(previous, events).reaches(i) {
       every device: Device {
-        will_be_attached(coalescer, attached, device)
-          == replay.given(previous, events).after(i).attached.has(device)
+        if device.serial.size <= max_serial_size {
+          will_be_attached(coalescer, attached, device)
+            == replay.given(previous, events).after(i).attached.has(device)
+        } else {
+          will_be_attached(coalescer, attached, device) == previous.has(device)
+        }
       }
     }
 
     if coalescer.is_due(event.time) { catch_up(edit coalescer, edit attached) }
     coalescer.record(
       event.action, event.device.serial, event.device.port, event.time,
-    ) catch :overflow {
+    ) catch refusal {
+      if refusal is :serial_too_long { continue }
       catch_up(edit coalescer, edit attached)
       coalescer.record(event.action, event.device.serial, event.device.port, event.time)
     }

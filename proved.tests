@@ -27,6 +27,12 @@ test "both replays give the expected devices, through deadlines and overflows" {
   expect replay_coalesced(edit coalescer, previous, sample_events()) == devices(["hub", "mouse"])
 }
 
+test "serial numbers that are too long are passed over, and the others still count" {
+  var coalescer = Coalescer.new([0; 32], Options { capacity: each(1, 8), max_serial_size: 3 })
+  expect replay_coalesced(edit coalescer, devices(["disk", "pen"]), sample_events())
+    == devices(["disk", "hub"])
+}
+
 test "one window mentions only the devices that came or went" {
   var coalescer = Coalescer.new([0; 32])
   changes = coalesce_window(edit coalescer, devices(["disk", "mouse"]), sample_events())

@@ -88,7 +88,8 @@ These are claims on the calls themselves.
 - The default options are those in the table above.
 - Devices are spread over the buckets when they were chosen to collide under another key, even one
   that's a single bit away, and when their serial numbers or ports are nearly the same.
-- `record` doesn't search the whole table: windows of a million devices finish within a time limit.
+- `record` doesn't search the whole table, and `close` doesn't sweep it. The test is a time limit on
+  tables with room for a million devices, so it wouldn't notice that in small ones.
 - A refusal's message names the option that caused it.
 - The demo's manager loses no event whose serial number fits, and logs the others.
 - The benchmark's windows of up to a million devices give the right changes. The figures for time

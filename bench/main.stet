@@ -44,9 +44,23 @@ fn measure(load: Load) {
   Console.print("  {per_event} ns to record an event, {per_device} ns a device to close")
 }
 
+// A table that's sized for the worst burst spends most of its life on windows with one device.
+fn measure_quiet(capacity: Capacity, windows: Int) {
+  var coalescer = Coalescer.new(random_key(), Options { capacity, max_serial_size: 16 })
+  start = Clock.monotonic()
+  for _ in 0..windows {
+    coalescer.record(:attach, "pen", 1, start)
+    if coalescer.close(_ => false).size != 1 { panic("the wrong devices changed") }
+  }
+
+  Console.print("1 device, with room for {capacity}:")
+  Console.print("  {(Clock.monotonic() - start).micros() * 1000 / windows} ns a window")
+}
+
 fn main() {
   measure(Load { devices: 127, serial_size: 16, windows: 5000 })
   measure(Load { devices: 1024, serial_size: 378, windows: 100 })
   measure(Load { devices: 1024, serial_size: 65_535, windows: 1 })
   measure(Load { devices: 1_000_000, serial_size: 16, windows: 2 })
+  measure_quiet(1_000_000, 5_000_000)
 }

@@ -52,8 +52,8 @@ To build that or the demo, run `stet build bench/main.stet -o tmp/bench` or
 `stet build demo/main.stet -o tmp/demo`.
 
 ## What's proved
-These are in proved.stet, for a manager that keeps its devices in a Set, and that handles refusals as
-described above.
+These are in proved.stet, for a manager that keeps its devices in a Set, and that handles refusals
+as described above.
 - Applying the changes leaves the same devices as applying every raw event in order, however
   deadlines and overflows cut the events into windows. Events may repeat or contradict each other.
   A device whose serial number is too long stays as it was, and affects no other.
@@ -61,7 +61,8 @@ described above.
   that really came or went is.
 - A window mentions a device at most once, only if it had an event, and never tells the manager what
   it already knows.
-- Changes come in the order that their devices were first seen in the window.
+- Changes come in the order that their devices were first seen in the window. That can put a device
+  before its hub, or before the detach of the device that it replaced.
 - `is_due` is true from one window's length after the first event that was accepted, whatever events
   follow, and until the window is closed. It's false before that, except at the clock's last moment.
 
@@ -77,11 +78,12 @@ These are claims on the calls themselves.
 ## Where the proofs stop
 - That nobody can crowd a bucket without the key isn't proved. It rests on SipHash-1-3, and on your
   key being random and secret.
-- What `close` returns is proved for the `was_attached` functions in this repository, and not for
-  yours. Yours has to say truly whether you have the device.
+- Your `was_attached` has to say truly whether you have the device. Nothing checks that.
+- What `close` returns, and that `record` doesn't use the heap, are checked in this repository, and
+  not again in your program unless you claim them there. test/importer.sh shows how. A JavaScript
+  build never checks the heap.
+- The system may still take time to map a part of the table when `record` first touches it.
 - Nothing closes a window for you. A manager that never asks `is_due` can keep one open forever.
-- The compiler checks that `record` doesn't use the heap in this package's own build. It doesn't
-  check that again in your program, or in JavaScript.
 - The proofs assume the claims of Stet's standard library, including its SipHash.
 
 ## What's only tested
@@ -90,6 +92,7 @@ These are claims on the calls themselves.
   that's a single bit away, and when their serial numbers or ports are nearly the same.
 - `record` doesn't search the whole table, and `close` doesn't sweep it. The test is a time limit on
   tables with room for a million devices, so it wouldn't notice that in small ones.
+- A program that says `must not panic` and `must terminate` can add the package, and be released.
 - A refusal's message names the option that caused it.
 - The demo's manager loses no event whose serial number fits, and logs the others.
 - The benchmark's windows of up to a million devices give the right changes. The figures for time

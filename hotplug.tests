@@ -56,6 +56,44 @@ test "a device that moves to another port leaves one and arrives at the other" {
   expect coalesce([attach("pen", 1)], moved) == moved
 }
 
+test "a swap on one port gives the detach first, even after a stray detach of the new device" {
+  expect coalesce([attach("A", 1)], [detach("B", 1), detach("A", 1), attach("B", 1)])
+    == [detach("A", 1), attach("B", 1)]
+}
+
+test "a device that moves leaves its old port first, even if the bus says so last" {
+  expect coalesce([attach("pen", 1)], [attach("pen", 2), detach("pen", 1)])
+    == [detach("pen", 1), attach("pen", 2)]
+}
+
+test "detaches come before attaches, and each kind keeps its order" {
+  events = [
+    attach("hub", 2),
+    detach("disk", 11),
+    attach("keyboard", 21),
+    attach("dongle", 22),
+    detach("old-hub", 1),
+    detach("dongle", 22),
+  ]
+
+  expect coalesce([attach("old-hub", 1), attach("disk", 11)], events)
+    == [detach("disk", 11), detach("old-hub", 1), attach("hub", 2), attach("keyboard", 21)]
+}
+
+test "a detach takes its place from its device's first event, even if that was an attach" {
+  events = [
+    attach("disk", 2),
+    attach("pen", 1),
+    detach("mouse", 3),
+    detach("card", 4),
+    attach("mouse", 3),
+    detach("pen", 1),
+  ]
+
+  expect coalesce([attach("pen", 1), attach("mouse", 3), attach("card", 4)], events)
+    == [detach("pen", 1), detach("card", 4), attach("disk", 2)]
+}
+
 test "a hub that bounces is still reported before the devices behind it" {
   (hub, pen) = (attach("hub", 1), attach("pen", 11))
   expect coalesce([], [hub, pen, detach("hub", 1), hub]) == [hub, pen]

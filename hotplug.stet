@@ -174,9 +174,16 @@ pub spec fn Coalescer.position(self, serial: [u8], port: u64) -> Int? {
   @devices.index_of(serial, port)
 }
 
+// Detaches come before attaches, and each kind is in the order that its devices were first seen.
 pub spec fn Coalescer.are_in_order(self, changes: [Change]) -> Bool {
   every j, later in changes {
-    every earlier in changes[..j] { @was_seen_before(earlier.device, later.device) }
+    every earlier in changes[..j] {
+      if earlier.action == later.action {
+        @was_seen_before(earlier.device, later.device)
+      } else {
+        earlier.action is :detach
+      }
+    }
   }
 }
 

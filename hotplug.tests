@@ -107,7 +107,8 @@ test "a large window keeps the order of first events, and not of last events, na
 
   leaving = firsts.filter(change => change.action is :detach)
   before = leaving.map(change => Change { ..change, action: :attach })
-  expect coalesce(before, firsts + firsts.reversed()) == firsts
+  arriving = firsts.filter(change => change.action is :attach)
+  expect coalesce(before, firsts + firsts.reversed()) == leaving + arriving
 }
 
 test "an event that overflows spoils nothing, and fits in the next window" {

@@ -110,7 +110,23 @@ pub fn coalesce_window(
     every change in result { previous.has(change.device) == (change.action is :detach) }
   }
 
-  // Changes come in the order of their devices' first events, and each device has one.
+  // By the time that the manager hears of an arrival, it has heard of every device that really
+  // went.
+  claim if succeeds {
+    every j, arrival in result {
+      every i, event in events {
+        if arrival.action is :attach
+            and event.action is :detach
+            and is_last_for_device(events, i, events.size)
+            and previous.has(event.device) {
+          result[..j].has(Change { action: :detach, device: event.device })
+        }
+      }
+    }
+  }
+
+  // Detaches come before attaches. Each kind comes in the order of its devices' first events, and
+  // each device has one.
   claim if succeeds {
     every change in result { first_event(events, change.device) < events.size }
   }
@@ -118,7 +134,11 @@ pub fn coalesce_window(
   claim if succeeds {
     every j, later in result {
       every earlier in result[..j] {
-        first_event(events, earlier.device) < first_event(events, later.device)
+        if earlier.action == later.action {
+          first_event(events, earlier.device) < first_event(events, later.device)
+        } else {
+          earlier.action is :detach
+        }
       }
     }
   }

@@ -39,16 +39,12 @@ fn Model.record(edit self, action: Action, device: Device) -> Refusal? {
 }
 
 fn Model.close(edit self) -> List<Change> {
-  var changes = List<Change>()
-  for device in @seen {
-    (before, after) = (@at_start.has(device), @attached.has(device))
-    if after and not before { changes.push(Change { action: :attach, device }) }
-    if before and not after { changes.push(Change { action: :detach, device }) }
-  }
-
+  went = @seen.filter(device => @at_start.has(device) and not @attached.has(device))
+  came = @seen.filter(device => @attached.has(device) and not @at_start.has(device))
   @at_start = @attached
   @seen.clear()
-  changes
+  went.map(device => Change { action: :detach, device })
+    + came.map(device => Change { action: :attach, device })
 }
 
 fn refusal_of(edit coalescer: Coalescer, action: Action, device: Device) -> Refusal? {
@@ -68,8 +64,13 @@ fn compare(key: [u8; 32], capacity: SmallCapacity, start: Set<Device>, steps: [S
       }
       :close => {
         changes = coalescer.close(device => managed.has(device))
+        for change in changes {
+          // An arrival never finds its port held by a device that has gone.
+          if change.action is :attach { expect model.attached.has_all(managed) }
+          apply(edit managed, change.action, change.device)
+        }
+
         expect changes == model.close()
-        for change in changes { apply(edit managed, change.action, change.device) }
         expect managed == model.attached
       }
     }

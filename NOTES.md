@@ -12,9 +12,7 @@
   serial numbers are the same or empty. Reporting either would take a third kind of change.
 - **Should a hub always be reported before the devices behind it?** First-seen order doesn't
   ensure that. If hub A and a keyboard come and go, and then hub B and the keyboard
-  come, the keyboard is reported before hub B. And after a stray detach of B, a real swap of A for B
-  on one port is reported as "attach B, detach A". The set comes out right, but a manager that keeps
-  one device for each port would lose B. Putting detaches first would mend the second case.
+  come, the keyboard is reported before hub B.
 - **Should devices that cancel out give their room back?** They don't. So if 1024 made-up serial
   numbers come and go, the default window has to be closed early, and a dongle that came before them
   and went after them is reported both times. If 1025 devices bounce in turn, nothing is coalesced
@@ -35,6 +33,8 @@
 6. Someone who doesn't know the key can't choose serial numbers that crowd one bucket.
 7. A cable that never stops jiggling can't keep a window open.
 8. A program that says `must not panic` and `must terminate` can use the package.
+9. A manager that applies a window's changes in order never hears of an arrival until it has heard
+   of all that window's departures.
 
 ## Other rules
 - Serial numbers are compared byte for byte, and needn't be text. An empty one is allowed, and then

@@ -34,7 +34,7 @@ fn main() {
 | `Coalescer.new(key, options)` | Allocates the table. Keep the key secret: it stops hostile serial numbers from crowding one bucket. |
 | `record(action, serial, port, now)` | Adds an event. The first one opens a window. It fails with `:overflow` or `:serial_too_long`, and then changes nothing. |
 | `deadline`, `is_due(now)` | Say when to close the window. The package has no timer, so wait for your next event or the deadline, whichever is first. |
-| `close(was_attached)` | Ends the window, and returns its changes in a new list. `was_attached` says whether you have a device, so apply each window's changes before you close the next. |
+| `close(was_attached)` | Ends the window, and returns its changes in a new list, detaches first. `was_attached` says whether you have a device, so apply each window's changes before you close the next. |
 
 Catch both refusals, or one hostile device can stop your manager. After an `:overflow`, close the
 window and record the event again. It then always fits. After `:serial_too_long`, log the event and
@@ -61,8 +61,10 @@ as described above.
   that really came or went is.
 - A window mentions a device at most once, only if it had an event, and never tells the manager what
   it already knows.
-- Changes come in the order that their devices were first seen in the window. That can put a device
-  before its hub, or before the detach of the device that it replaced.
+- All of a window's detaches come before all of its attaches. So a manager that applies the changes
+  in order has heard of every device that went in that window before it hears of one that came.
+- Among the detaches, and among the attaches, changes come in the order that their devices were
+  first seen in the window.
 - `is_due` is true from one window's length after the first event that was accepted, whatever events
   follow, and until the window is closed. It's false before that, except at the clock's last moment.
 

@@ -115,7 +115,8 @@ pub fn Coalescer.is_due(self, now: MonotonicTime) -> Bool {
   @deadline is some(deadline) and now >= deadline
 }
 
-// Ends the window, and returns its net changes in the order that their devices were first seen.
+// Ends the window, and returns its net changes. Detaches come first, so that a port is free before
+// another device arrives on it. Each kind is in the order that its devices were first seen.
 //
 // `was_attached` says whether the manager has a device, counting every earlier window's changes.
 // That can't be told from the events, since a bus may repeat one or lose one.
@@ -131,12 +132,12 @@ pub fn Coalescer.close(edit self, was_attached: fn(Device) -> Bool) -> List<Chan
   claim (old self).are_in_order(result)
   claim @is_empty() and @options() == (old self).options()
 
-  var changes = List<Change>()
+  var detaches = List<Change>(), attaches = List<Change>()
   for index in 0..@devices.size {
-    invariant changes.all_distinct(change => change.device)
-    invariant @are_in_order(changes)
+    invariant detaches.all(change => change.action is :detach) and @are_in_order(detaches)
+    invariant attaches.all(change => change.action is :attach) and @are_in_order(attaches)
     invariant every change: Change {
-      changes.has(change)
+      (detaches.has(change) or attaches.has(change))
         == (@devices.index_of(change.device.serial, change.device.port) is some(at)
           and at < index
           and @last_action(change.device.serial, change.device.port) == some(change.action)
@@ -146,13 +147,16 @@ pub fn Coalescer.close(edit self, was_attached: fn(Device) -> Bool) -> List<Chan
     device = Device { serial: @devices.serial_at(index), port: @devices.port_at(index) }
     is_attached = @devices.is_attached_at(index)
     if is_attached != was_attached(device) {
-      changes.push(Change { action: action_for(is_attached), device })
+      change = Change { action: action_for(is_attached), device }
+      if is_attached { attaches.push(change) } else { detaches.push(change) }
     }
   }
 
   @devices.clear()
   @deadline = none
-  changes
+
+  // Joining the lists can allocate, which a window with only attaches needn't pay for.
+  if detaches.is_empty() { attaches } else { detaches + attaches }
 }
 
 fn action_for(is_attached: Bool) -> Action {

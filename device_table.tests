@@ -37,13 +37,11 @@ fn table_of(hash_key: [u8; 32], devices: [(Text, u64)]) -> DeviceTable {
 
 // Does what an attacker who knew the key would do, for a table of 64 devices and 128 buckets.
 pub fn colliding_devices(known_key: [u8; 32]) -> List<(Text, u64)> {
-  var hash_key: [u8; 16] = [0; 16]
-  hash_key.copy_from(known_key[..16])
-
+  rehearsal = DeviceTable.new(known_key, 64, 0)
   var found = List<(Text, u64)>(), tried = 0
   while found.size < 64 {
     serial = "evil-{tried}"
-    if siphash.siphash13(hash_key, 1, serial) % 128 == 0 { found.push((serial, 1)) }
+    if hash_of(rehearsal.key, serial, 1) % 128 == 0 { found.push((serial, 1)) }
     tried += 1
   }
 
@@ -89,11 +87,25 @@ test "serial numbers that crowd a bucket under one key are spread out under anot
 
 test "an attacker who has one bit of the key wrong can't crowd a bucket" {
   colliding = colliding_devices(counting_key)
-  for bit in 0..128 {
+  for bit in 0..256 {
     var real_key = counting_key
     real_key[bit / 8] ^= 1 << (bit % 8)
     expect longest_chain(table_of(real_key, colliding)) <= 8
   }
+}
+
+fn key_of(first: [u8; 16], last: [u8; 16]) -> [u8; 32] {
+  var whole: [u8; 32] = [0; 32]
+  whole[..16].copy_from(first)
+  whole[16..].copy_from(last)
+  whole
+}
+
+test "a 16-byte secret protects the table from the first half of the key, the last, or both" {
+  zeros = [u8(0); 16]
+  half: [u8; 16] = [201, 54, 7, 142, 233, 91, 180, 29, 66, 250, 113, 8, 167, 212, 35, 124]
+  real_key = each(key_of(half, zeros), key_of(zeros, half), key_of(half, half))
+  expect longest_chain(table_of(real_key, colliding_devices([0; 32]))) <= 8
 }
 
 test "one serial number on many ports is spread out" {

@@ -94,7 +94,17 @@ test "an attacker who has one bit of the key wrong can't crowd a bucket" {
   }
 }
 
-fn key_of(first: [u8; 16], last: [u8; 16]) -> [u8; 32] {
+// Folding the halves together, as by XOR or a sum, would let two mistakes cancel out.
+test "an attacker who has the same bit of each half wrong can't crowd a bucket" {
+  colliding = colliding_devices(counting_key)
+  for bit in 0..128 {
+    var real_key = counting_key
+    for half in [0, 16] { real_key[half + bit / 8] ^= 1 << (bit % 8) }
+    expect longest_chain(table_of(real_key, colliding)) <= 8
+  }
+}
+
+pub fn key_of(first: [u8; 16], last: [u8; 16]) -> [u8; 32] {
   var whole: [u8; 32] = [0; 32]
   whole[..16].copy_from(first)
   whole[16..].copy_from(last)

@@ -1,4 +1,4 @@
-import ./device_table { colliding_devices, counting_key, longest_chain }
+import ./device_table { colliding_devices, counting_key, key_of, longest_chain }
 
 const key = [u8(7); 32]
 
@@ -219,4 +219,23 @@ test "every window is hashed with the caller's key" {
 test "an attacker who guesses the wrong key can't crowd a bucket in any window" {
   guess = each([u8(0); 32], [u8(255); 32], key)
   expect longest_chains(counting_key, colliding_devices(guess)).all(chain => chain <= 4)
+}
+
+// Chance alone gives a chain of 13 less than one time in 10^12, so any keys can be drawn.
+test "serial numbers that crowd a bucket under one key do so under no other" (
+  known: [u8; 16],
+  guessed: [u8; 16],
+  hidden: [u8; 16],
+) {
+  halves = [known, guessed, hidden]
+  for guess in [key_of(known, guessed), key_of(guessed, known), key_of(guessed, guessed)] {
+    colliding = colliding_devices(guess)
+    for first in halves {
+      for last in halves {
+        real_key = key_of(first, last)
+        is_crowded = longest_chains(real_key, colliding).any(chain => chain > 12)
+        expect is_crowded == (real_key == guess)
+      }
+    }
+  }
 }

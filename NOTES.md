@@ -21,8 +21,6 @@
   its `was_attached` counts what's queued. If an attach is still queued when the next window closes,
   that window's detach is dropped with no warning, and the manager keeps a device that's gone. To
   prevent that, the package would have to keep its own set of the attached devices.
-- **Should the key be 16 bytes?** It's 32, to fit `clock.random_key()`, and only the first 16 are
-  used. A hand-made key that's random only in its last half gives no protection, and no warning.
 
 ## Rules that must always hold
 1. After a window's changes, the manager has the same devices as if it had applied every raw event.
@@ -30,7 +28,8 @@
 3. A device is mentioned at most once in a window, and only if it really came or went.
 4. Recording an event never allocates or frees memory.
 5. An event that doesn't fit is reported, and spoils nothing that was recorded before it.
-6. Someone who doesn't know the key can't choose serial numbers that crowd one bucket.
+6. Someone who doesn't know the key can't choose serial numbers that crowd one bucket. Nor can
+   someone who knows only half of it, either half, so long as the other half is random.
 7. A cable that never stops jiggling can't keep a window open.
 8. A program that says `must not panic` and `must terminate` can use the package.
 9. A manager that applies a window's changes in order never hears of an arrival until it has heard

@@ -31,7 +31,7 @@ fn main() {
 
 | Call | What it does |
 |-|-|
-| `Coalescer.new(key, options)` | Allocates the table. Keep the key secret: it stops hostile serial numbers from crowding one bucket. |
+| `Coalescer.new(key, options)` | Allocates the table. Keep the 32-byte key secret: it stops hostile serial numbers from crowding one bucket. Every byte counts, so a 16-byte secret can go in either half, or in both. |
 | `record(action, serial, port, now)` | Adds an event. The first one opens a window. It fails with `:overflow` or `:serial_too_long`, and then changes nothing. |
 | `deadline`, `is_due(now)` | Say when to close the window. The package has no timer, so wait for your next event or the deadline, whichever is first. |
 | `close(was_attached)` | Ends the window, and returns its changes in a new list, detaches first. `was_attached` says whether you have a device, so apply each window's changes before you close the next. |
@@ -73,25 +73,27 @@ These are claims on the calls themselves.
   window is at capacity. A refusal changes nothing.
 - A window's first event sets its deadline, and later events don't move it.
 - In every window, a device's bucket comes from SipHash-1-3 of its whole port and serial number,
-  keyed with the first 16 bytes of your key. There are at least twice as many buckets as `capacity`.
+  keyed with the first 16 bytes of the SHA-256 of your whole key. There are at least twice as many
+  buckets as `capacity`.
 - `record` never allocates or frees memory, and always ends.
 - No call panics, unless memory runs out in `new` or `close`, or your own `was_attached` panics.
 
 ## Where the proofs stop
-- That nobody can crowd a bucket without the key isn't proved. It rests on SipHash-1-3, and on your
-  key being random and secret.
+- That nobody can crowd a bucket without the key isn't proved. It rests on SipHash-1-3 and SHA-256,
+  and on at least half of your key being random and secret.
 - Your `was_attached` has to say truly whether you have the device. Nothing checks that.
 - What `close` returns, and that `record` doesn't use the heap, are checked in this repository, and
   not again in your program unless you claim them there. test/importer.sh shows how. A JavaScript
   build never checks the heap.
 - The system may still take time to map a part of the table when `record` first touches it.
 - Nothing closes a window for you. A manager that never asks `is_due` can keep one open forever.
-- The proofs assume the claims of Stet's standard library, including its SipHash.
+- The proofs assume the claims of Stet's standard library, including its SipHash and SHA-256.
 
 ## What's only tested
 - The default options are those in the table above.
 - Devices are spread over the buckets when they were chosen to collide under another key, even one
-  that's a single bit away, and when their serial numbers or ports are nearly the same.
+  that shares either half with yours or is any single bit away, and when their serial numbers or
+  ports are nearly the same.
 - `record` doesn't search the whole table, and `close` doesn't sweep it. The test is a time limit on
   tables with room for a million devices, so it wouldn't notice that in small ones.
 - A program that says `must not panic` and `must terminate` can add the package, and be released.

@@ -5,6 +5,7 @@
 
 must not panic
 
+import sha256
 import siphash
 
 // Links between entries have 32 bits.
@@ -62,11 +63,13 @@ pub fn DeviceTable.new(
 ) -> DeviceTable {
   claim result.size == 0 and result.capacity() == capacity
   claim result.max_serial_size == max_serial_size
-  claim result.hash_key() == key[..16]
+  claim result.hash_key() == sha256.sha256_of(key[..])[..16]
 
-  // SipHash takes half of a key from `clock.random_key`.
+  // SipHash takes 16 bytes, and the secret may be anywhere in the 32. XORing the halves would lose
+  // one that's in both.
+  digest = sha256.sha256(key)
   var hash_key: secret [u8; 16] = [0; 16]
-  hash_key.copy_from(key[..16])
+  hash_key.copy_from(digest[..16])
 
   bucket_count = 2 << (capacity - 1).bit_width()
   DeviceTable {

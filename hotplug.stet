@@ -5,6 +5,7 @@ pub module
 
 must not panic
 
+import sha256
 import ./device_table { DeviceTable }
 
 pub type Action = attach | detach
@@ -49,10 +50,10 @@ pub type Coalescer {
   claim every method { @hash_key() == (old self).hash_key() }
 
 // Allocates all the memory that recording will need. Get the key from `clock.random_key()`, since
-// anyone who knows its first 16 bytes can choose serial numbers that make recording slow.
+// anyone who knows it can choose serial numbers that make recording slow.
 pub fn Coalescer.new(key: secret [u8; 32], options: Options = Options {}) -> Coalescer {
   claim result.options() == options and result.is_empty()
-  claim result.hash_key() == key[..16]
+  claim result.hash_key() == sha256.sha256_of(key[..])[..16]
 
   devices = DeviceTable.new(key, options.capacity, options.max_serial_size)
   Coalescer { devices, window: options.window }

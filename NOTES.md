@@ -34,6 +34,7 @@
 8. A program that says `must not panic` and `must terminate` can use the package.
 9. A manager that applies a window's changes in order never hears of an arrival until it has heard
    of all that window's departures.
+10. Recording an event doesn't search the whole table, whatever its capacity.
 
 ## Other rules
 - Serial numbers are compared byte for byte, and needn't be text. An empty one is allowed, and then

@@ -94,8 +94,11 @@ These are claims on the calls themselves.
 - Devices are spread over the buckets when they were chosen to collide under another key, even one
   that shares either half with yours or is any single bit away, and when their serial numbers or
   ports are nearly the same.
-- `record` doesn't search the whole table, and `close` doesn't sweep it. The test is a time limit on
-  tables with room for a million devices, so it wouldn't notice that in small ones.
+- `record` doesn't search the whole table. At the default capacity, and at others from 1 to 4096, it
+  never finds a device that the test has taken out of its bucket. Tables with room for a million
+  devices are tested by a time limit.
+- `close` doesn't sweep the whole table. The test is that time limit, so it wouldn't notice a sweep
+  of small tables only.
 - A program that says `must not panic` and `must terminate` can add the package, and be released.
 - A refusal's message names the option that caused it.
 - The demo's manager loses no event whose serial number fits, and logs the others.

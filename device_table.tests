@@ -28,6 +28,17 @@ pub fn longest_chain(devices: DeviceTable) -> Int {
   longest
 }
 
+// Takes an entry out of its bucket's chain, and leaves it in the table. That breaks the table's
+// claims on purpose, so that only a lookup which goes beyond the chain can find the entry.
+pub fn unlink(edit devices: DeviceTable, index: Size) {
+  (link, next) = (index + 1, devices.entries[index].next)
+  edit head = devices.buckets[bucket_of(devices.entries[index].hash, devices.buckets.size)]
+  if head == link { head = next }
+  for edit entry in devices.entries[..devices.size] {
+    if entry.next == link { entry.next = next }
+  }
+}
+
 fn table_of(hash_key: [u8; 32], devices: [(Text, u64)]) -> DeviceTable {
   longest = devices.map(((serial, _)) => serial.size).max() else 0
   var devices_table = DeviceTable.new(hash_key, devices.size, u16(longest))

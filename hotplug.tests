@@ -1,4 +1,4 @@
-import ./device_table { colliding_devices, counting_key, key_of, longest_chain }
+import ./device_table { colliding_devices, counting_key, key_of, longest_chain, unlink }
 
 const key = [u8(7); 32]
 
@@ -198,6 +198,31 @@ test "a window of no length is due at once, even at the ends of time" {
   now = each(MonotonicTime.distant_past(), at(0ms), MonotonicTime.distant_future())
   coalescer.record(:attach, "pen", 1, now)
   expect coalescer.is_due(now)
+}
+
+test "a full window gives each device once, however often its attach is repeated" {
+  var coalescer = Coalescer.new(key)
+  attaches = List.filled_by(1024, i => attach("pen-{i}", 1))
+  for _ in 0..500 { coalescer.record_all(attaches) }
+  expect coalescer.close(_ => false) == attaches
+}
+
+// A search of the whole table gives the same answers, only slower. To tell without a clock, this
+// takes a third of the devices out of their chains. Their detaches must then miss their entries.
+test "recording looks for a device only in its bucket's chain, at any capacity" {
+  options = each(Options {}, Options { capacity: each(1, 2, 16, 127, 1025, 4096) })
+  count = each(1, options.capacity.ceil_div(2), options.capacity)
+  third = each(0..3)
+  var coalescer = Coalescer.new(key, options)
+  coalescer.record_all(List.filled_by(count, i => attach("pen-{i}", 1)))
+  for i in third..count by 3 { unlink(edit coalescer.devices, i) }
+
+  for i in 0..count {
+    // A device that isn't found counts as new, and there may be no room for it.
+    coalescer.record(:detach, "pen-{i}", 1, at(0ms)) catch :overflow {}
+    was_missed = coalescer.devices.is_attached_at(i)
+    expect was_missed == (i % 3 == third)
+  }
 }
 
 // Records the devices in each of three windows, and returns each window's longest chain.

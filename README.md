@@ -34,7 +34,7 @@ fn main() {
 | `Coalescer.new(key, options)` | Allocates the table. Keep the 32-byte key secret: it stops hostile serial numbers from crowding one bucket. Every byte counts, so a 16-byte secret can go in either half, or in both. |
 | `record(action, serial, port, now)` | Adds an event. The first one opens a window. It fails with `:overflow` or `:serial_too_long`, and then changes nothing. |
 | `deadline`, `is_due(now)` | Say when to close the window. The package has no timer, so wait for your next event or the deadline, whichever is first. |
-| `close(was_attached)` | Ends the window, and returns its changes in a new list, detaches first. `was_attached` says whether you have a device, so apply each window's changes before you close the next. |
+| `close(was_attached)` | Ends the window, and returns its changes in a new list, detaches first. `was_attached` says whether you have a device, counting every earlier window's changes. |
 
 Catch both refusals, or one hostile device can stop your manager. After an `:overflow`, close the
 window and record the event again. It then always fits. After `:serial_too_long`, log the event and
@@ -50,6 +50,22 @@ The table takes about `capacity * (max_serial_size + 48)` bytes. In bench/main.s
 event with a 16-byte serial number took 30 to 40 ns among 127 devices, and 210 ns among a million.
 To build that or the demo, run `stet build bench/main.stet -o tmp/bench` or
 `stet build demo/main.stet -o tmp/demo`.
+
+## Limits
+- **An attach and then a detach don't always cancel.** If you already had the device, the detach is
+  reported, or you'd keep a device that's gone.
+- **A replug within one window isn't mentioned,** though the device may have lost power and state.
+  Nor is a swap, on one port, of two devices whose serial numbers are the same or both empty.
+- **A device can be reported before its hub.** The package doesn't know which device is behind which
+  hub. It promises only that detaches come before attaches, each in first-seen order.
+- **Events cancel, and are put in order, only within a window.** If a deadline or an overflow falls
+  between two events, you can hear of a device that came and went, or of an attach before the detach
+  that frees its port.
+- **A device whose events cancel out keeps its room until the window is closed.** Choose a `capacity`
+  for every device that may have an event in one window. If more than that bounce in turn, each
+  window overflows, and nothing may be coalesced.
+- **If you queue changes, `was_attached` must count what's queued.** Otherwise, while a device's
+  attach is in your queue, its detach is dropped with no warning, and you keep a device that's gone.
 
 ## What's proved
 These are in proved.stet, for a manager that keeps its devices in a Set, and that handles refusals

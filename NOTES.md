@@ -4,23 +4,44 @@
 None.
 
 ## Rules that must always hold
-1. After a window's changes, the manager has the same devices as if it had applied every raw event.
+1. After any close, the manager agrees with the raw events on every device that isn't held.
 2. A device that wasn't attached, and that comes and goes within one window, is never mentioned.
-3. A device is mentioned at most once in a window, and only if it really came or went.
+3. A device is mentioned at most once in a close, and only if it really came or went.
 4. Recording an event never allocates or frees memory.
-5. An event that doesn't fit is reported, and spoils nothing that was recorded before it.
+5. An event that doesn't fit is reported, and spoils nothing that was recorded before it. After a
+   plain close, it fits.
 6. Someone who doesn't know the key can't choose serial numbers that crowd one bucket. Nor can
    someone who knows only half of it, either half, so long as the other half is random.
 7. A cable that never stops jiggling can't keep a window open.
 8. A program that says `must not panic` and `must terminate` can use the package.
-9. A manager that applies a window's changes in order never hears of an arrival until it has heard
-   of all that window's departures.
+9. A manager that applies a close's changes in order never hears of an arrival until it has heard of
+   every departure so far, except those that are held. None from the arrival's own port stays held.
 10. Recording an event doesn't search the whole table, whatever its capacity.
+11. If the manager closes at each deadline, no hold outlasts the longest hold by more than two
+    windows, counting a negative length as zero.
+12. A held device isn't mentioned until it's released.
 
 ## Other rules
 - Serial numbers are compared byte for byte, and needn't be text. An empty one is allowed, and then
   only the port tells devices apart.
 - A port is a 64-bit number that the caller chooses, such as a packed bus path.
 - A device that moves to another port is a detach from one and an attach at the other.
-- Only `close` ends a window. An event that's recorded after the deadline joins the overdue window.
+- Only a close ends a window. An event that's recorded after the deadline joins the overdue window.
 - A window whose length is zero or less is due at once.
+- Holding is on if the settle time is more than zero. By default that's zero, and the longest hold
+  is 5 seconds.
+- A device flaps when an event reverses its previous one less than the settle time after it, even
+  across a timed close. That starts a hold, unless one is running. A repeated event starts none, but
+  becomes the device's latest event. A refused event counts for nothing.
+- A time that runs backwards counts as a negative gap.
+- Only a close ends a hold. A timed close does so if the settle time has passed since the device's
+  latest event, or the longest hold since the flap that began the hold, or if its latest event is a
+  detach and the close reports an attach on its port. It's then reported as usual.
+- Among the detaches, the attaches and the held devices, a device's place is that of its earliest
+  event that no close has dealt with. A close deals with every device that it doesn't leave held.
+- A timed close remembers a device that's still held or, with holding on, whose settle time hasn't
+  passed. That counts toward the capacity. One that isn't held isn't reported without a new event.
+- A plain close releases and forgets every device.
+- The first event after a close sets the deadline. Until then, it's the earliest moment at which a
+  remembered device's settle time or longest hold runs out, but no sooner than one window after the
+  close. With no device remembered, there's none.

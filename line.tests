@@ -1,0 +1,35 @@
+fn Line.indexes_in(self, count: Size) -> List<Int> { List.filled_by(count, at => @index_at(at)) }
+
+test "entries wait in the order that they first joined" {
+  var line = Line.new(4)
+  for _ in 0..4 { line.add() }
+  for index in [2, 0, 2, 3, 0] { line.join(index) }
+  expect line.waiting == 3 and line.indexes_in(4) == [2, 0, 3, 1]
+}
+
+type Index = Int where 0 <= it < 6
+type Step = add | join(Index) | clear
+
+test "any run agrees with a plain list, and leaves every entry one place" (steps: List<Step>) {
+  var line = Line.new(6), size = 0, waiting = List<Int>()
+  for step in steps {
+    match step {
+      :add => if size < 6 {
+        line.add()
+        size += 1
+      }
+      :join(index) => if index < size {
+        line.join(index)
+        waiting.push_unique(index)
+      }
+      :clear => {
+        line.clear()
+        size = 0
+        waiting.clear()
+      }
+    }
+
+    expect line.indexes_in(line.waiting) == waiting
+    expect line.indexes_in(line.size).sorted() == List.filled_by(size, index => index)
+  }
+}

@@ -23,6 +23,9 @@ type Entry {
   is_attached: Bool = false,
 }
 
+// Where a device's state was put, and the state that it replaced, if it was in the table already.
+pub data Slot { index: Size, previous: Bool? }
+
 pub type DeviceTable {
   key: secret [u8; 16],
   buckets: List<Link>,
@@ -81,17 +84,18 @@ pub fn DeviceTable.new(
   }
 }
 
-// Sets a device's state. Returns false, and changes nothing, if it's new and the table is full.
-pub fn DeviceTable.put(edit self, serial: [u8], port: u64, is_attached: Bool) -> Bool {
+// Sets a device's state. Returns none, and changes nothing, if it's new and the table is full.
+pub fn DeviceTable.put(edit self, serial: [u8], port: u64, is_attached: Bool) -> Slot? {
   require serial.size <= @max_serial_size
 
   spec known = (old self).index_of(serial, port)
 
-  claim result == (known is not none or old @size < @capacity())
-  claim @size == old @size + Int(result and known is none)
+  claim (result is not none) == (known is not none or old @size < @capacity())
+  claim @size == old @size + Int(result is not none and known is none)
   claim @capacity() == (old self).capacity()
-  claim if result {
+  claim if result is some(slot) {
     @state_of(serial, port) == some(is_attached)
+      and slot.previous == (old self).state_of(serial, port)
   } else {
     identical(self, old self)
   }
@@ -104,7 +108,10 @@ pub fn DeviceTable.put(edit self, serial: [u8], port: u64, is_attached: Bool) ->
   }
 
   // A new device goes at the end, and no other moves.
-  claim if result { @index_of(serial, port) == some(known else old @size) }
+  claim if result is some(slot) {
+    slot.index == (known else old @size) and @index_of(serial, port) == some(slot.index)
+  }
+
   claim every other_serial: List<u8> {
     every other_port: u64 {
       (other_serial == serial and other_port == port)
@@ -114,11 +121,10 @@ pub fn DeviceTable.put(edit self, serial: [u8], port: u64, is_attached: Bool) ->
 
   hash = hash_of(@key, serial, port)
   if @find(hash, serial, port) is some(index) {
-    @entries[index].is_attached = is_attached
-    return true
+    return Slot { index, previous: replace(edit @entries[index].is_attached, is_attached) }
   }
 
-  if @size == @entries.size { return false }
+  if @size == @entries.size { return none }
 
   bucket = bucket_of(hash, @buckets.size)
   @entries[@size] = Entry {
@@ -141,7 +147,7 @@ pub fn DeviceTable.put(edit self, serial: [u8], port: u64, is_attached: Bool) ->
   @serials_used += serial.size
   @size += 1
   @buckets[bucket] = Link(@size)
-  true
+  Slot { index: @size - 1, previous: none }
 }
 
 // Takes time in proportion to the entries in use, and not to the capacity.

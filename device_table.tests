@@ -42,7 +42,7 @@ pub fn unlink(edit devices: DeviceTable, index: Size) {
 fn table_of(hash_key: [u8; 32], devices: [(Text, u64)]) -> DeviceTable {
   longest = devices.map(((serial, _)) => serial.size).max() else 0
   var devices_table = DeviceTable.new(hash_key, devices.size, u16(longest))
-  for (serial, port) in devices { expect devices_table.put(serial, port, true) }
+  for (serial, port) in devices { expect devices_table.put(serial, port, true) is not none }
   devices_table
 }
 
@@ -61,26 +61,34 @@ pub fn colliding_devices(known_key: [u8; 32]) -> List<(Text, u64)> {
 
 test "a device is a serial number and a port together, and keeps its latest state" {
   var devices = DeviceTable.new(key, 4, 2)
-  expect devices.put("a", 1, true) and devices.put("a", 2, true)
-  expect devices.put("ab", 1, true) and devices.put("", 1, true)
-  expect devices.put("a", 2, false)
+  expect devices.put("a", 1, true) is not none and devices.put("a", 2, true) is not none
+  expect devices.put("ab", 1, true) is not none and devices.put("", 1, true) is not none
+  expect devices.put("a", 2, false) is not none
   expect devices.contents() == [("a", 1, true), ("a", 2, false), ("ab", 1, true), ("", 1, true)]
+}
+
+test "a put says where the device is, and what its state was" {
+  var devices = DeviceTable.new(key, 2, 1)
+  expect devices.put("a", 1, true) == Slot { index: 0, previous: none }
+  expect devices.put("b", 1, false) == Slot { index: 1, previous: none }
+  expect devices.put("a", 1, false) == Slot { index: 0, previous: true }
+  expect devices.put("b", 1, true) == Slot { index: 1, previous: false }
 }
 
 test "a full table refuses a new device, and still updates the ones that it has" {
   var devices = DeviceTable.new(key, 2, 3)
-  expect devices.put("aaa", 1, true) and devices.put("bbb", 1, true)
-  expect not devices.put("ccc", 1, true)
-  expect devices.put("aaa", 1, false)
+  expect devices.put("aaa", 1, true) is not none and devices.put("bbb", 1, true) is not none
+  expect devices.put("ccc", 1, true) is none
+  expect devices.put("aaa", 1, false) is not none
   expect devices.contents() == [("aaa", 1, false), ("bbb", 1, true)]
 }
 
 test "clearing a table forgets its devices, and frees all of its room" {
   var devices = DeviceTable.new(key, 2, 3)
-  expect devices.put("aaa", 1, true) and devices.put("bbb", 1, true)
+  expect devices.put("aaa", 1, true) is not none and devices.put("bbb", 1, true) is not none
   devices.clear()
   expect devices.size == 0 and longest_chain(devices) == 0
-  expect devices.put("ccc", 1, true) and devices.put("aaa", 1, false)
+  expect devices.put("ccc", 1, true) is not none and devices.put("aaa", 1, false) is not none
   expect devices.contents() == [("ccc", 1, true), ("aaa", 1, false)]
 }
 
@@ -88,7 +96,7 @@ test "devices that share a bucket are all found again" {
   colliding = colliding_devices(key)
   var devices = table_of(key, colliding)
   expect longest_chain(devices) == 64
-  for (serial, port) in colliding { expect devices.put(serial, port, false) }
+  for (serial, port) in colliding { expect devices.put(serial, port, false) is not none }
   expect devices.contents() == colliding.map(((serial, port)) => (serial, port, false))
 }
 

@@ -102,7 +102,7 @@ pub fn Coalescer.record(edit self, action: Action, serial: [u8], port: u64, now:
   }
 
   if serial.size > @devices.max_serial_size { fail :serial_too_long }
-  if not @devices.put(serial, port, action is :attach) { fail :overflow }
+  if @devices.put(serial, port, action is :attach) is none { fail :overflow }
 
   // Later events don't move the deadline, or a loose cable could hold back every other device.
   if @deadline is none { @deadline = now + @window }

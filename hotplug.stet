@@ -1,5 +1,5 @@
 // Gathers a flurry of attach and detach events for one short window, and hands a device manager
-// only the net changes.
+// only the net changes. It can also hold back a device that flaps, until that device settles.
 
 pub module
 
@@ -7,6 +7,7 @@ must not panic
 
 import sha256
 import ./device_table { DeviceTable }
+import ./line { Line }
 
 pub type Action = attach | detach
 
@@ -20,13 +21,18 @@ pub type Capacity = device_table.Capacity
 pub data Options {
   // How long after its first event a window is due to be closed.
   window: Duration = 100ms,
-  // How many different devices one window can track.
+  // How many different devices can be tracked at once, counting those that are remembered.
   capacity: Capacity = 1024,
   // In bytes. A USB string has at most 126 UTF-16 units, each of which takes at most 3 in UTF-8.
   max_serial_size: u16 = 378,
+  // A device that reverses its previous event sooner than this is held until it has been quiet for
+  // this long. Zero or less turns holding off.
+  settle_time: Duration = 0s,
+  // How long after the flap that began its hold a device is released, even if it hasn't settled.
+  longest_hold: Duration = 5s,
 }
 
-// Why an event wasn't recorded. After an overflow, close the window and record the event again.
+// Why an event wasn't recorded. After an overflow, call `close` and record the event again.
 pub type Refusal = overflow | serial_too_long
 
 Refusal is Shown {
@@ -38,14 +44,28 @@ Refusal is Shown {
   }
 }
 
+// When a device's latest event was, and when its hold began, if it's held.
+pub data Timing { latest: MonotonicTime, held_since: MonotonicTime? = none }
+
 pub type Coalescer {
   devices: DeviceTable,
+  // These two go by the table's indexes. They're kept apart from it so that they can be empty while
+  // holding is off. Every device in the table is then waiting, in the table's own order.
+  timings: List<Timing>,
+  line: Line,
   window: Duration,
+  settle_time: Duration,
+  longest_hold: Duration,
   // When the open window is due to be closed. It's none until an event opens one.
   pub readonly deadline: MonotonicTime? = none,
 }
   // No event is left waiting without a deadline.
   claim (@deadline is none) == (@devices.size == 0)
+  claim if @settle_time > 0s {
+    @timings.size == @devices.capacity()
+      and @line.capacity() == @devices.capacity()
+      and @line.size == @devices.size
+  }
   // Every window is hashed with the key that the caller gave.
   claim every method { @hash_key() == (old self).hash_key() }
 
@@ -56,7 +76,15 @@ pub fn Coalescer.new(key: secret [u8; 32], options: Options = Options {}) -> Coa
   claim result.hash_key() == sha256.sha256_of(key[..])[..16]
 
   devices = DeviceTable.new(key, options.capacity, options.max_serial_size)
-  Coalescer { devices, window: options.window }
+  room = if options.settle_time > 0s { options.capacity } else { 0 }
+  Coalescer {
+    devices,
+    timings: List.filled(room, Timing { latest: MonotonicTime.distant_past() }),
+    line: Line.new(u32(room)),
+    window: options.window,
+    settle_time: options.settle_time,
+    longest_hold: options.longest_hold,
+  }
 }
 
 // Adds a raw event to the open window, or opens one. An event that's refused changes nothing.
@@ -102,7 +130,21 @@ pub fn Coalescer.record(edit self, action: Action, serial: [u8], port: u64, now:
   }
 
   if serial.size > @devices.max_serial_size { fail :serial_too_long }
-  if @devices.put(serial, port, action is :attach) is none { fail :overflow }
+  slot = @devices.put(serial, port, action is :attach) else fail :overflow
+
+  if @settle_time > 0s {
+    if slot.previous is some(was_attached) {
+      edit timing = @timings[slot.index]
+      is_flap = action != action_for(was_attached) and now - timing.latest < @settle_time
+      if is_flap and timing.held_since is none { timing.held_since = now }
+      timing.latest = now
+    } else {
+      @timings[slot.index] = Timing { latest: now }
+      @line.add()
+    }
+
+    @line.join(slot.index)
+  }
 
   // Later events don't move the deadline, or a loose cable could hold back every other device.
   if @deadline is none { @deadline = now + @window }
@@ -116,8 +158,22 @@ pub fn Coalescer.is_due(self, now: MonotonicTime) -> Bool {
   @deadline is some(deadline) and now >= deadline
 }
 
+// The devices that are held, in the order that they'd be reported.
+pub fn Coalescer.held_devices(self) -> List<Device> {
+  var held = List<Device>()
+  if @settle_time <= 0s { return held }
+  for place in 0..@waiting_count() {
+    index = @index_at(place)
+    if @timings[index].held_since is not none { held.push(@device_at(index)) }
+  }
+
+  held
+}
+
 // Ends the window, and returns its net changes. Detaches come first, so that a port is free before
 // another device arrives on it. Each kind is in the order that its devices were first seen.
+//
+// It releases and forgets every device, so with holding on, it's for an overflow or a shutdown.
 //
 // `was_attached` says whether the manager has a device, counting every earlier window's changes.
 // That can't be told from the events, since a bus may repeat one or lose one.
@@ -134,18 +190,19 @@ pub fn Coalescer.close(edit self, was_attached: fn(Device) -> Bool) -> List<Chan
   claim @is_empty() and @options() == (old self).options()
 
   var detaches = List<Change>(), attaches = List<Change>()
-  for index in 0..@devices.size {
+  for place in 0..@waiting_count() {
     invariant detaches.all(change => change.action is :detach) and @are_in_order(detaches)
     invariant attaches.all(change => change.action is :attach) and @are_in_order(attaches)
     invariant every change: Change {
       (detaches.has(change) or attaches.has(change))
-        == (@devices.index_of(change.device.serial, change.device.port) is some(at)
-          and at < index
+        == (@position(change.device.serial, change.device.port) is some(at)
+          and at < place
           and @last_action(change.device.serial, change.device.port) == some(change.action)
           and was_attached(change.device) == (change.action is :detach))
     }
 
-    device = Device { serial: @devices.serial_at(index), port: @devices.port_at(index) }
+    index = @index_at(place)
+    device = @device_at(index)
     is_attached = @devices.is_attached_at(index)
     if is_attached != was_attached(device) {
       change = Change { action: action_for(is_attached), device }
@@ -154,10 +211,29 @@ pub fn Coalescer.close(edit self, was_attached: fn(Device) -> Bool) -> List<Chan
   }
 
   @devices.clear()
+  @line.clear()
   @deadline = none
 
   // Joining the lists can allocate, which a window with only attaches needn't pay for.
   if detaches.is_empty() { attaches } else { detaches + attaches }
+}
+
+// How many devices have an event that no close has dealt with.
+fn Coalescer.waiting_count(self) -> Size {
+  if @settle_time > 0s { @line.waiting } else { @devices.size }
+}
+
+// The table's index for the device in a place. Those that are waiting have the first places.
+fn Coalescer.index_at(self, place: Size) -> Size {
+  require place < @devices.size
+
+  if @settle_time > 0s { @line.index_at(place) } else { place }
+}
+
+fn Coalescer.device_at(self, index: Size) -> Device {
+  require index < @devices.size
+
+  Device { serial: @devices.serial_at(index), port: @devices.port_at(index) }
 }
 
 fn action_for(is_attached: Bool) -> Action {
@@ -166,17 +242,23 @@ fn action_for(is_attached: Bool) -> Action {
 
 // The claims above are written in terms of these definitions, which are never compiled.
 
-// A device's last event in the open window, or none if it has had none.
-pub spec fn Coalescer.last_action(self, serial: [u8], port: u64) -> Action? {
+// A device's latest event, or none if it has had none or has been forgotten.
+pub spec fn Coalescer.remembered_action(self, serial: [u8], port: u64) -> Action? {
   action_for(try @devices.state_of(serial, port))
 }
 
-// How many devices were seen before this one in the open window, or none if it hasn't been seen.
+// A device's latest event if it's waiting, which is to say that no close has dealt with that event.
+pub spec fn Coalescer.last_action(self, serial: [u8], port: u64) -> Action? {
+  if @position(serial, port) is none { none } else { @remembered_action(serial, port) }
+}
+
+// How many devices have been waiting longer than this one, or none if it isn't waiting.
 pub spec fn Coalescer.position(self, serial: [u8], port: u64) -> Int? {
-  claim (result is none) == (@last_action(serial, port) is none)
+  claim if result is not none { @remembered_action(serial, port) is not none }
   claim if result is some(at) { 0 <= at < @device_count() }
 
-  @devices.index_of(serial, port)
+  index = try @devices.index_of(serial, port)
+  if @settle_time > 0s { @line.position(index) } else { index }
 }
 
 // Detaches come before attaches, and each kind is in the order that its devices were first seen.
@@ -198,13 +280,17 @@ pub spec fn Coalescer.was_seen_before(self, a: Device, b: Device) -> Bool {
     and first < second
 }
 
-// How many different devices have had an event in the open window.
-pub spec fn Coalescer.device_count(self) -> Int { @devices.size }
+// How many different devices are waiting.
+pub spec fn Coalescer.device_count(self) -> Int { @waiting_count() }
+
+// How many different devices take up room, whether or not they're waiting.
+pub spec fn Coalescer.remembered_count(self) -> Int { @devices.size }
 
 spec fn Coalescer.hash_key(self) -> [u8] { @devices.hash_key() }
 
 pub spec fn Coalescer.is_empty(self) -> Bool {
   @device_count() == 0
+    and @remembered_count() == 0
     and @deadline is none
     and every device: Device { @last_action(device.serial, device.port) is none }
 }
@@ -214,5 +300,7 @@ pub spec fn Coalescer.options(self) -> Options {
     window: @window,
     capacity: @devices.capacity(),
     max_serial_size: @devices.max_serial_size,
+    settle_time: @settle_time,
+    longest_hold: @longest_hold,
   }
 }

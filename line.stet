@@ -60,3 +60,8 @@ pub fn Line.index_at(self, place: Size) -> Size {
 }
 
 pub fn Line.capacity(self) -> Size { @indexes.size }
+
+// An entry's place, or none if it isn't waiting.
+pub spec fn Line.position(self, index: Int) -> Int? {
+  if 0 <= index < @size and @places[index] < @waiting { Int(@places[index]) } else { none }
+}

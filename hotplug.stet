@@ -47,6 +47,9 @@ Refusal is Shown {
 // When a device's latest event was, and when its hold began, if it's held.
 pub data Timing { latest: MonotonicTime, held_since: MonotonicTime? = none }
 
+// A device that a timed close is going to remember.
+data Remembered { device: Device, is_attached: Bool, timing: Timing }
+
 pub type Coalescer {
   devices: DeviceTable,
   // These two go by the table's indexes. They're kept apart from it so that they can be empty while
@@ -56,7 +59,9 @@ pub type Coalescer {
   window: Duration,
   settle_time: Duration,
   longest_hold: Duration,
-  // When the open window is due to be closed. It's none until an event opens one.
+  // Whether there has been an event since the last close.
+  is_open: Bool = false,
+  // When the next close is due. It's none while no window is open and no device is remembered.
   pub readonly deadline: MonotonicTime? = none,
 }
   // No event is left waiting without a deadline.
@@ -147,10 +152,13 @@ pub fn Coalescer.record(edit self, action: Action, serial: [u8], port: u64, now:
   }
 
   // Later events don't move the deadline, or a loose cable could hold back every other device.
-  if @deadline is none { @deadline = now + @window }
+  if not @is_open {
+    @is_open = true
+    @deadline = now + @window
+  }
 }
 
-// Whether it's time to call `close`.
+// Whether it's time to close.
 pub fn Coalescer.is_due(self, now: MonotonicTime) -> Bool {
   claim if @is_empty() { not result }
   claim if @deadline is some(deadline) { result == (now >= deadline) }
@@ -212,10 +220,110 @@ pub fn Coalescer.close(edit self, was_attached: fn(Device) -> Bool) -> List<Chan
 
   @devices.clear()
   @line.clear()
+  @is_open = false
   @deadline = none
 
   // Joining the lists can allocate, which a window with only attaches needn't pay for.
   if detaches.is_empty() { attaches } else { detaches + attaches }
+}
+
+// The timed close. It's like `close`, but leaves a device held unless one of these is true:
+// - The settle time has passed since its latest event.
+// - The longest hold has passed since the flap that began its hold.
+// - Its latest event is a detach, and this close reports an attach on its port.
+//
+// It remembers each device until its settle time has passed, and sets a deadline if there are any.
+pub fn Coalescer.close_at(
+  edit self,
+  now: MonotonicTime,
+  was_attached: fn(Device) -> Bool,
+) -> List<Change> {
+  if @settle_time <= 0s { return @close(was_attached) }
+
+  // The attaches are worked out first, since they can release detaches.
+  attaches = @news(:attach, now, Set(), was_attached)
+  taken_ports = Set.of(attaches.map(change => change.device.port))
+  detaches = @news(:detach, now, taken_ports, was_attached)
+
+  @start_again(@still_remembered(now, taken_ports), now)
+  detaches + attaches
+}
+
+// The changes of one kind that a timed close reports.
+fn Coalescer.news(
+  self,
+  action: Action,
+  now: MonotonicTime,
+  taken_ports: Set<u64>,
+  was_attached: fn(Device) -> Bool,
+) -> List<Change> {
+  require @settle_time > 0s
+
+  var changes = List<Change>()
+  for place in 0..@waiting_count() {
+    index = @index_at(place)
+    if action_for(@devices.is_attached_at(index)) == action
+        and not @keeps_hold(index, now, taken_ports) {
+      device = @device_at(index)
+      if was_attached(device) == (action is :detach) { changes.push(Change { action, device }) }
+    }
+  }
+
+  changes
+}
+
+// Whether a device is still held after a timed close that reports attaches on `taken_ports`.
+fn Coalescer.keeps_hold(self, index: Size, now: MonotonicTime, taken_ports: Set<u64>) -> Bool {
+  require @settle_time > 0s, index < @devices.size
+
+  timing = @timings[index]
+  timing.held_since is some(since)
+    and now - timing.latest < @settle_time
+    and now - since < @longest_hold
+    and (@devices.is_attached_at(index) or not taken_ports.has(@devices.port_at(index)))
+}
+
+// The devices that haven't settled, in the order of their places. That includes all that stay held.
+fn Coalescer.still_remembered(self, now: MonotonicTime, taken_ports: Set<u64>) -> List<Remembered> {
+  require @settle_time > 0s
+
+  var kept = List<Remembered>()
+  for place in 0..@devices.size {
+    index = @index_at(place)
+    var timing = @timings[index]
+    if now - timing.latest >= @settle_time { continue }
+    if not @keeps_hold(index, now, taken_ports) { timing.held_since = none }
+    is_attached = @devices.is_attached_at(index)
+    kept.push(Remembered { device: @device_at(index), is_attached, timing })
+  }
+
+  kept
+}
+
+// Ends the window, and forgets all but `kept`. Filling the table afresh leaves no gaps in it, so
+// recording never has to look for room.
+fn Coalescer.start_again(edit self, kept: [Remembered], now: MonotonicTime) {
+  require @settle_time > 0s, kept.size <= @devices.size
+
+  @devices.clear()
+  @line.clear()
+  for Remembered { device, is_attached, timing } in kept {
+    slot =
+      @devices.put(device.serial, device.port, is_attached) else panic("they all fitted before")
+    @timings[slot.index] = timing
+    @line.add()
+    if timing.held_since is not none { @line.join(slot.index) }
+  }
+
+  // Waiting for a window's length lets devices that run out close together share one close.
+  earliest = kept.map(one => one.timing.runs_out(@settle_time, @longest_hold)).min()
+  @deadline = earliest.map(moment => max(moment, now + @window))
+  @is_open = false
+}
+
+fn Timing.runs_out(self, settle_time: Duration, longest_hold: Duration) -> MonotonicTime {
+  settled = @latest + settle_time
+  if @held_since is some(since) { min(settled, since + longest_hold) } else { settled }
 }
 
 // How many devices have an event that no close has dealt with.

@@ -1,0 +1,286 @@
+// Compares holding with a slow model that keeps raw events, and checks on the way for the harms
+// that must never happen. Times are in ticks, and lengths are short, so that ties are common.
+
+import hotplug { Action, Change, Coalescer, Device, Options, Refusal }
+import random
+
+type Serial = Int where 0 <= it < 4
+type Port = u64 where it < 2
+type SmallCapacity = Int where 1 <= it <= 6
+type Length = Int where -1 <= it <= 12
+
+// A negative pause makes time run backwards.
+type Pause = Int where -2 <= it <= 6
+
+data Settings { capacity: SmallCapacity, window: Length, settle_time: Length, longest_hold: Length }
+
+// With `turn_down`, the manager drops a device by itself, as if its driver had failed.
+type Step =
+  | event(Action, Serial, Port)
+  | wait(Pause)
+  | timed_close
+  | close
+  | turn_down(Serial, Port)
+
+const serials: List<Text> = ["", "a", "ab", "abc"]
+const max_serial_size = 2
+
+fn at(tick: Int) -> MonotonicTime { MonotonicTime.distant_past() + 1h + 1us * tick }
+
+fn device_of(serial: Serial, port: Port) -> Device {
+  Device { serial: serials[serial].bytes, port }
+}
+
+fn Settings.options(self) -> Options {
+  Options {
+    window: 1us * @window,
+    capacity: @capacity,
+    max_serial_size,
+    settle_time: 1us * @settle_time,
+    longest_hold: 1us * @longest_hold,
+  }
+}
+
+data Event { action: Action, device: Device, time: Int, is_dealt_with: Bool = false }
+
+type Model {
+  settings: Settings,
+  // Every accepted event of every device that's remembered.
+  events: List<Event> = [],
+  // When each hold began.
+  holds: Map<Device, Int> = Map(),
+  last_close: Int = 0,
+  window_opened: Int? = none,
+}
+
+fn Model.latest(self, device: Device) -> Event? {
+  @events.last_where(event => event.device == device)
+}
+
+fn Model.latest_events(self) -> List<Event> {
+  Set.of(@events.map(event => event.device)).filter_map(device => @latest(device))
+}
+
+// The latest event of each device that has one to be dealt with, in the order of the earliest.
+fn Model.waiting(self) -> List<Event> {
+  var devices = List<Device>()
+  for event in @events {
+    if not event.is_dealt_with { devices.push_unique(event.device) }
+  }
+
+  devices.filter_map(device => @latest(device))
+}
+
+fn Model.held(self) -> List<Device> {
+  @waiting().map(event => event.device).filter(device => @holds.has(device))
+}
+
+fn Model.record(edit self, action: Action, device: Device, now: Int) -> Refusal? {
+  if device.serial.size > max_serial_size { return :serial_too_long }
+  if @latest(device) is some(previous) {
+    is_soon = @settings.settle_time > 0 and now - previous.time < @settings.settle_time
+    if action != previous.action and is_soon and not @holds.has(device) { @holds[device] = now }
+  } else if @latest_events().size == @settings.capacity {
+    return :overflow
+  }
+
+  @events.push(Event { action, device, time: now })
+  @window_opened = @window_opened else now
+  none
+}
+
+fn Model.changes(self, action: Action, attached: Set<Device>) -> List<Change> {
+  @waiting()
+    .filter(event => event.action == action and not @holds.has(event.device))
+    .filter(event => attached.has(event.device) != (action is :attach))
+    .map(event => Change { action, device: event.device })
+}
+
+fn Model.close(edit self, attached: Set<Device>) -> List<Change> {
+  @holds.clear()
+  changes = @changes(:detach, attached) + @changes(:attach, attached)
+  self = Model { settings: @settings }
+  changes
+}
+
+fn Model.close_at(edit self, now: Int, attached: Set<Device>) -> List<Change> {
+  Settings { settle_time, longest_hold, .. } = copy @settings
+  latest = @latest_events()
+  for event in latest {
+    since = @holds.get(event.device) else continue
+    if now - event.time >= settle_time or now - since >= longest_hold {
+      _ = @holds.swap_remove(event.device)
+    }
+  }
+
+  for arrival in @changes(:attach, attached) {
+    for event in latest {
+      if event.action is :detach and event.device.port == arrival.device.port {
+        _ = @holds.swap_remove(event.device)
+      }
+    }
+  }
+
+  changes = @changes(:detach, attached) + @changes(:attach, attached)
+  for edit event in @events {
+    if not @holds.has(event.device) { event.is_dealt_with = true }
+  }
+
+  for last in latest {
+    is_recent = settle_time > 0 and now - last.time < settle_time
+    if not @holds.has(last.device) and not is_recent {
+      @events.retain(event => event.device != last.device)
+    }
+  }
+
+  @last_close = now
+  @window_opened = none
+  changes
+}
+
+fn Model.deadline(self) -> Int? {
+  if @window_opened is some(opened) { return opened + @settings.window }
+  ends = @latest_events().map(event => event.time + @settings.settle_time)
+    + @holds.values().map(since => since + @settings.longest_hold)
+
+  max(try ends.min(), @last_close + @settings.window)
+}
+
+type Run {
+  coalescer: Coalescer,
+  model: Model,
+  // What the manager has, and what it would have if it had been given every accepted event.
+  attached: Set<Device>,
+  raw: Set<Device>,
+  now: Int = 0,
+  // When each held device first appeared in the coalescer's own list.
+  listed_since: Map<Device, Int> = Map(),
+}
+
+fn apply(edit attached: Set<Device>, action: Action, device: Device) {
+  match action {
+    :attach => attached.add(device)
+    :detach => _ = attached.swap_remove(device)
+  }
+}
+
+fn Run.try_record(edit self, action: Action, device: Device) -> Refusal? {
+  @coalescer.record(action, device.serial, device.port, at(@now)) catch refusal { return refusal }
+  apply(edit @raw, action, device)
+  none
+}
+
+fn Run.hear(edit self, changes: [Change]) {
+  held = @coalescer.held_devices()
+  for change in changes {
+    expect not held.has(change.device)
+
+    // An arrival never comes before a departure, unless that's held and is from another port.
+    if change.action is :attach {
+      for gone in @attached.difference(@raw) {
+        expect held.has(gone) and gone.port != change.device.port
+      }
+    }
+
+    apply(edit @attached, change.action, change.device)
+  }
+
+  expect @attached.difference(Set.of(held)) == @raw.difference(Set.of(held))
+}
+
+fn Run.step(edit self, step: Step) {
+  match step {
+    :event(action, serial, port) => {
+      device = device_of(serial, port)
+      expect @try_record(action, device) == @model.record(action, device, @now)
+    }
+    :wait(pause) => @now += pause
+    :timed_close => {
+      changes = @coalescer.close_at(at(@now), device => @attached.has(device))
+      expect changes == @model.close_at(@now, @attached)
+      @hear(changes)
+    }
+    :close => {
+      changes = @coalescer.close(device => @attached.has(device))
+      expect changes == @model.close(@attached)
+      @hear(changes)
+    }
+    :turn_down(serial, port) => {
+      device = device_of(serial, port)
+
+      // An attach that's still waiting will bring the device back.
+      is_coming = @model.waiting().any(event => event.device == device and event.action is :attach)
+      apply(edit @attached, :detach, device)
+      if not is_coming { apply(edit @raw, :detach, device) }
+    }
+  }
+
+  held = @coalescer.held_devices()
+  expect held == @model.held()
+  expect @coalescer.deadline == @model.deadline().map(at)
+  @listed_since = Map.of(held, device => (device, @listed_since.get(device) else @now))
+}
+
+// Lets time pass a tick at a time, and makes a timed close whenever one is due.
+fn Run.wait_punctually(edit self, ticks: Int) {
+  Settings { window, longest_hold, .. } = copy @model.settings
+  for tick in 0..=ticks {
+    if tick > 0 { @now += 1 }
+    for _, since in @listed_since {
+      expect @now - since <= max(longest_hold, 0) + 2 * max(window, 0)
+    }
+
+    if @coalescer.is_due(at(@now)) { @step(:timed_close) }
+  }
+}
+
+fn compare(settings: Settings, start: [(Serial, Port)], steps: [Step], is_punctual: Bool) {
+  attached = Set.of(start.map(((serial, port)) => device_of(serial, port)))
+  coalescer = Coalescer.new([0; 32], settings.options())
+  var run = Run { coalescer, model: Model { settings }, attached, raw: attached }
+  for step in steps {
+    if is_punctual and step is :wait(pause) {
+      run.wait_punctually(pause.abs())
+    } else {
+      run.step(step)
+    }
+  }
+
+  // Left alone, every device settles and is forgotten.
+  if is_punctual { run.wait_punctually(36) } else { run.step(:close) }
+  expect run.coalescer.deadline is none and run.attached == run.raw
+}
+
+test "any run agrees with the model" (
+  settings: Settings,
+  start: List<(Serial, Port)>,
+  steps: List<Step>,
+  is_punctual: Bool,
+) {
+  compare(settings, start, steps, is_punctual)
+}
+
+// Generated runs are short, and their plain closes seldom let a hold grow old.
+test "long runs with few plain closes agree with the model" {
+  var rng = random.new(each(0..200))
+  settings = Settings {
+    capacity: 3 + rng.below(4),
+    window: rng.below(6) - 1,
+    settle_time: 1 + rng.below(12),
+    longest_hold: rng.below(14) - 1,
+  }
+
+  steps = List.filled_by(200, _ => {
+    (serial, port) = (rng.below(4), u64(rng.below(2)))
+    match rng.below(100) {
+      0..30 => Step.event(:attach, serial, port)
+      30..60 => :event(:detach, serial, port)
+      60..82 => :wait(rng.below(7) - 2)
+      82..96 => :timed_close
+      96..99 => :turn_down(serial, port)
+      else => :close
+    }
+  })
+
+  compare(settings, [(1, 0), (2, 1)], steps, each(false, true))
+}

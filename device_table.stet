@@ -43,6 +43,7 @@ pub type DeviceTable {
   claim every i in 0..@size {
     @entries[i].serial_start + @entries[i].serial_size <= @serials_used
   }
+  claim every i in 0..@size { @entries[i].serial_size <= @max_serial_size }
   claim every i in 0..@size {
     @entries[i].hash == hash_spec(@key, serial_in(@serials, @entries[i]), @entries[i].port)
   }

@@ -66,10 +66,17 @@ pub type Coalescer {
 }
   // No event is left waiting without a deadline.
   claim (@deadline is none) == (@devices.size == 0)
+  claim if @is_open { @devices.size > 0 } else { @devices.size == 0 or @settle_time > 0s }
   claim if @settle_time > 0s {
     @timings.size == @devices.capacity()
       and @line.capacity() == @devices.capacity()
       and @line.size == @devices.size
+  }
+  // A held device is waiting, so its release can't go unreported.
+  claim if @settle_time > 0s {
+    every index in 0..@devices.size {
+      if @timings[index].held_since is not none { @line.position(index) is not none }
+    }
   }
   // Every window is hashed with the key that the caller gave.
   claim every method { @hash_key() == (old self).hash_key() }
@@ -99,8 +106,8 @@ pub fn Coalescer.record(edit self, action: Action, serial: [u8], port: u64, now:
   claim never frees
   claim terminates
 
-  spec is_new = (old self).last_action(serial, port) is none
-  spec is_full = (old self).device_count() == (old self).options().capacity
+  spec is_new = (old self).remembered_action(serial, port) is none
+  spec is_full = (old self).remembered_count() == (old self).options().capacity
 
   claim if serial.size > @options().max_serial_size {
     fails :serial_too_long
@@ -114,8 +121,31 @@ pub fn Coalescer.record(edit self, action: Action, serial: [u8], port: u64, now:
   claim @options() == (old self).options()
   claim if succeeds {
     @last_action(serial, port) == some(action)
-      and @device_count() == (old self).device_count() + Int(is_new)
-      and @deadline == some(old @deadline else now + @options().window)
+      and @remembered_count() == (old self).remembered_count() + Int(is_new)
+      and @device_count()
+        == (old self).device_count() + Int((old self).last_action(serial, port) is none)
+  }
+
+  claim if succeeds {
+    @has_open_window()
+      and @deadline
+        == if (old self).has_open_window() { old @deadline } else { some(now + @options().window) }
+  }
+
+  // A flap starts a hold, unless one is running. No event ends one.
+  spec is_flap = (old self).is_flap(action, serial, port, now)
+
+  claim if succeeds and @options().settle_time > 0s { @latest_time(serial, port) == some(now) }
+  claim if succeeds {
+    @held_since(serial, port)
+      == ((old self).held_since(serial, port) else if is_flap { some(now) } else { none })
+  }
+
+  claim every other: Device {
+    (other.serial == serial and other.port == port)
+      or (@remembered_action(other.serial, other.port)
+          == (old self).remembered_action(other.serial, other.port)
+        and @timing(other.serial, other.port) == (old self).timing(other.serial, other.port))
   }
 
   claim every other: Device {
@@ -168,9 +198,22 @@ pub fn Coalescer.is_due(self, now: MonotonicTime) -> Bool {
 
 // The devices that are held, in the order that they'd be reported.
 pub fn Coalescer.held_devices(self) -> List<Device> {
+  claim every device: Device { result.has(device) == @is_held(device) }
+  claim every j, later in result {
+    every earlier in result[..j] { @was_seen_before(earlier, later) }
+  }
+
   var held = List<Device>()
   if @settle_time <= 0s { return held }
   for place in 0..@waiting_count() {
+    invariant every device: Device {
+      held.has(device) == (@is_held(device) and @is_before(device, place))
+    }
+
+    invariant every j, later in held {
+      every earlier in held[..j] { @was_seen_before(earlier, later) }
+    }
+
     index = @index_at(place)
     if @timings[index].held_since is not none { held.push(@device_at(index)) }
   }
@@ -203,17 +246,14 @@ pub fn Coalescer.close(edit self, was_attached: fn(Device) -> Bool) -> List<Chan
     invariant attaches.all(change => change.action is :attach) and @are_in_order(attaches)
     invariant every change: Change {
       (detaches.has(change) or attaches.has(change))
-        == (@position(change.device.serial, change.device.port) is some(at)
-          and at < place
+        == (@is_before(change.device, place)
           and @last_action(change.device.serial, change.device.port) == some(change.action)
           and was_attached(change.device) == (change.action is :detach))
     }
 
-    index = @index_at(place)
-    device = @device_at(index)
-    is_attached = @devices.is_attached_at(index)
-    if is_attached != was_attached(device) {
-      change = Change { action: action_for(is_attached), device }
+    change = @change_at(place)
+    is_attached = change.action is :attach
+    if is_attached != was_attached(change.device) {
       if is_attached { attaches.push(change) } else { detaches.push(change) }
     }
   }
@@ -238,6 +278,55 @@ pub fn Coalescer.close_at(
   now: MonotonicTime,
   was_attached: fn(Device) -> Bool,
 ) -> List<Change> {
+  claim every device: Device {
+    @is_held(device)
+      == ((old self).is_within_hold(device, now)
+        and not ((old self).last_action(device.serial, device.port) == some(Action.detach)
+          and result.any(change => change.action is :attach and change.device.port == device.port)))
+  }
+
+  // Every other device is reported just as `close` would report it.
+  claim every change: Change {
+    result.has(change)
+      == (not @is_held(change.device)
+        and (old self).last_action(change.device.serial, change.device.port) == some(change.action)
+        and was_attached(change.device) == (change.action is :detach))
+  }
+
+  claim result.all_distinct(change => change.device)
+  claim (old self).are_in_order(result)
+  claim not @has_open_window() and @options() == (old self).options()
+
+  // Only the held devices are still waiting. They keep their holds, and their order.
+  claim every device: Device {
+    if @is_held(device) {
+      @last_action(device.serial, device.port) == (old self).last_action(device.serial, device.port)
+        and @timing(device.serial, device.port) == (old self).timing(device.serial, device.port)
+    } else {
+      @last_action(device.serial, device.port) is none
+    }
+  }
+
+  claim every a: Device {
+    every b: Device {
+      if @was_seen_before(a, b) { (old self).was_seen_before(a, b) }
+    }
+  }
+
+  // A device is remembered until it has settled, and no longer.
+  claim every device: Device {
+    if (old self).is_unsettled(device, now) {
+      @remembered_action(device.serial, device.port)
+          == (old self).remembered_action(device.serial, device.port)
+        and @latest_time(device.serial, device.port)
+          == (old self).latest_time(device.serial, device.port)
+    } else {
+      @remembered_action(device.serial, device.port) is none
+    }
+  }
+
+  claim @is_due_when_time_runs_out(now)
+
   if @settle_time <= 0s { return @close(was_attached) }
 
   // The attaches are worked out first, since they can release detaches.
@@ -258,9 +347,28 @@ fn Coalescer.news(
   was_attached: fn(Device) -> Bool,
 ) -> List<Change> {
   require @settle_time > 0s
+  claim every change: Change {
+    result.has(change)
+      == (change.action == action
+        and not @stays_held(change.device, now, taken_ports)
+        and @last_action(change.device.serial, change.device.port) == some(action)
+        and was_attached(change.device) == (action is :detach))
+  }
+
+  claim @are_in_order(result)
 
   var changes = List<Change>()
   for place in 0..@waiting_count() {
+    invariant changes.all(change => change.action == action) and @are_in_order(changes)
+    invariant every change: Change {
+      changes.has(change)
+        == (@is_before(change.device, place)
+          and change.action == action
+          and not @stays_held(change.device, now, taken_ports)
+          and @last_action(change.device.serial, change.device.port) == some(action)
+          and was_attached(change.device) == (action is :detach))
+    }
+
     index = @index_at(place)
     if action_for(@devices.is_attached_at(index)) == action
         and not @keeps_hold(index, now, taken_ports) {
@@ -286,9 +394,35 @@ fn Coalescer.keeps_hold(self, index: Size, now: MonotonicTime, taken_ports: Set<
 // The devices that haven't settled, in the order of their places. That includes all that stay held.
 fn Coalescer.still_remembered(self, now: MonotonicTime, taken_ports: Set<u64>) -> List<Remembered> {
   require @settle_time > 0s
+  claim result.size <= @devices.size
+  claim every one in result { one.device.serial.size <= @devices.max_serial_size }
+  claim every one in result { @is_kept_as(one, now, taken_ports) }
+  claim every device: Device {
+    if @is_unsettled(device, now) { result.any(one => one.device == device) }
+  }
+
+  claim every j, later in result {
+    every earlier in result[..j] { @place_of(earlier.device) < @place_of(later.device) }
+  }
 
   var kept = List<Remembered>()
   for place in 0..@devices.size {
+    invariant kept.size <= place
+    invariant every one in kept { one.device.serial.size <= @devices.max_serial_size }
+    invariant every one in kept {
+      @is_kept_as(one, now, taken_ports) and @place_of(one.device) < place
+    }
+
+    invariant every device: Device {
+      if @is_unsettled(device, now) and @place_of(device) < place {
+        kept.any(one => one.device == device)
+      }
+    }
+
+    invariant every j, later in kept {
+      every earlier in kept[..j] { @place_of(earlier.device) < @place_of(later.device) }
+    }
+
     index = @index_at(place)
     var timing = @timings[index]
     if now - timing.latest >= @settle_time { continue }
@@ -304,21 +438,80 @@ fn Coalescer.still_remembered(self, now: MonotonicTime, taken_ports: Set<u64>) -
 // recording never has to look for room.
 fn Coalescer.start_again(edit self, kept: [Remembered], now: MonotonicTime) {
   require @settle_time > 0s, kept.size <= @devices.size
+  proved require every one in kept { one.device.serial.size <= @devices.max_serial_size }
+  proved require kept.all_distinct(one => one.device)
+  claim not @is_open and @options() == (old self).options()
+  claim every one in kept {
+    @remembered_action(one.device.serial, one.device.port) == some(action_for(one.is_attached))
+      and @timing(one.device.serial, one.device.port) == some(one.timing)
+      and (@position(one.device.serial, one.device.port) is none) == (one.timing.held_since is none)
+  }
+
+  claim every device: Device {
+    if @remembered_action(device.serial, device.port) is not none {
+      kept.any(one => one.device == device)
+    }
+  }
+
+  claim every j, later in kept {
+    every earlier in kept[..j] { not @was_seen_before(later.device, earlier.device) }
+  }
+
+  claim @is_due_when_time_runs_out(now)
 
   @devices.clear()
   @line.clear()
-  for Remembered { device, is_attached, timing } in kept {
-    slot =
-      @devices.put(device.serial, device.port, is_attached) else panic("they all fitted before")
+  for done, Remembered { device, is_attached, timing } in kept {
+    invariant @devices.size == done and @line.size == done
+    invariant @devices.capacity() == (old @devices).capacity()
+      and @line.capacity() == @devices.capacity()
+    invariant @devices.hash_key() == (old @devices).hash_key()
+    invariant @devices.max_serial_size == (old @devices).max_serial_size
+    invariant every other: Device {
+      if @devices.index_of(other.serial, other.port) is some(i) { kept[i].device == other }
+    }
+
+    invariant every i in 0..done {
+      @devices.index_of(kept[i].device.serial, kept[i].device.port) == some(i)
+        and @devices.state_of(kept[i].device.serial, kept[i].device.port)
+          == some(kept[i].is_attached)
+    }
+
+    invariant every i in 0..done {
+      @timings[i] == kept[i].timing
+        and (@line.position(i) is none) == (kept[i].timing.held_since is none)
+    }
+
+    invariant every j in 0..done {
+      every i in 0..j {
+        if @line.position(i) is some(first) and @line.position(j) is some(second) { first < second }
+      }
+    }
+
+    prove every i in 0..done { kept[i].device != device }
+    prove @devices.index_of(device.serial, device.port) is none
+
+    slot = @devices.put(device.serial, device.port, is_attached) else panic("it fitted before")
     @timings[slot.index] = timing
     @line.add()
     if timing.held_since is not none { @line.join(slot.index) }
   }
 
-  // Waiting for a window's length lets devices that run out close together share one close.
-  earliest = kept.map(one => one.timing.runs_out(@settle_time, @longest_hold)).min()
-  @deadline = earliest.map(moment => max(moment, now + @window))
   @is_open = false
+  first = kept.min_by(one => one.timing.runs_out(@settle_time, @longest_hold)) else {
+    @deadline = none
+    return
+  }
+
+  // Waiting for a window's length lets devices that run out at about the same time share a close.
+  earliest = first.timing.runs_out(@settle_time, @longest_hold)
+  @deadline = max(earliest, now + @window)
+
+  prove @timing(first.device.serial, first.device.port) == some(first.timing)
+  prove @runs_out_by(first.device, max(earliest, now + @window))
+  prove every i in 0..kept.size {
+    earliest <= @timings[i].runs_out(@settle_time, @longest_hold)
+  }
 }
 
 fn Timing.runs_out(self, settle_time: Duration, longest_hold: Duration) -> MonotonicTime {
@@ -336,6 +529,14 @@ fn Coalescer.index_at(self, place: Size) -> Size {
   require place < @devices.size
 
   if @settle_time > 0s { @line.index_at(place) } else { place }
+}
+
+// The latest event of a device that's waiting.
+fn Coalescer.change_at(self, place: Size) -> Change {
+  require place < @waiting_count()
+
+  index = @index_at(place)
+  Change { action: action_for(@devices.is_attached_at(index)), device: @device_at(index) }
 }
 
 fn Coalescer.device_at(self, index: Size) -> Device {
@@ -388,6 +589,104 @@ pub spec fn Coalescer.was_seen_before(self, a: Device, b: Device) -> Bool {
     and first < second
 }
 
+// It's none unless holding is on, and the device is remembered.
+pub spec fn Coalescer.timing(self, serial: [u8], port: u64) -> Timing? {
+  if @settle_time > 0s { @timings[try @devices.index_of(serial, port)] } else { none }
+}
+
+pub spec fn Coalescer.latest_time(self, serial: [u8], port: u64) -> MonotonicTime? {
+  (try @timing(serial, port)).latest
+}
+
+pub spec fn Coalescer.held_since(self, serial: [u8], port: u64) -> MonotonicTime? {
+  (try @timing(serial, port)).held_since
+}
+
+pub spec fn Coalescer.is_held(self, device: Device) -> Bool {
+  @held_since(device.serial, device.port) is not none
+}
+
+// Whether an event would reverse a device's previous one, less than the settle time after it.
+pub spec fn Coalescer.is_flap(
+  self,
+  action: Action,
+  serial: [u8],
+  port: u64,
+  now: MonotonicTime,
+) -> Bool {
+  @remembered_action(serial, port) != some(action)
+    and @latest_time(serial, port) is some(previous)
+    and now - previous < @settle_time
+}
+
+// Whether holding is on, and less than the settle time has passed since a device's latest event.
+pub spec fn Coalescer.is_unsettled(self, device: Device, now: MonotonicTime) -> Bool {
+  @latest_time(device.serial, device.port) is some(latest) and now - latest < @settle_time
+}
+
+// Whether a device is held, and neither its settle time nor its longest hold has passed.
+pub spec fn Coalescer.is_within_hold(self, device: Device, now: MonotonicTime) -> Bool {
+  @is_unsettled(device, now)
+    and @held_since(device.serial, device.port) is some(since)
+    and now - since < @longest_hold
+}
+
+// Whether a remembered device's settle time or longest hold runs out at `moment` or before it.
+pub spec fn Coalescer.runs_out_by(self, device: Device, moment: MonotonicTime) -> Bool {
+  (@latest_time(device.serial, device.port) is some(latest) and latest + @settle_time <= moment)
+    or (@held_since(device.serial, device.port) is some(since) and since + @longest_hold <= moment)
+}
+
+// The deadline is the first moment at which some device's time has run out, and a window's length
+// has passed since the close. There's one only if a device is remembered.
+pub spec fn Coalescer.is_due_when_time_runs_out(self, closed: MonotonicTime) -> Bool {
+  deadline = @deadline else return @is_empty()
+  deadline >= closed + @window
+    and (any device: Device { @runs_out_by(device, deadline) })
+    and every device: Device {
+      every moment: MonotonicTime {
+        if moment >= closed + @window and @runs_out_by(device, moment) { deadline <= moment }
+      }
+    }
+}
+
+pub spec fn Coalescer.has_open_window(self) -> Bool { @is_open }
+
+spec fn Coalescer.is_before(self, device: Device, place: Int) -> Bool {
+  @position(device.serial, device.port) is some(at) and at < place
+}
+
+// A device's place, whether or not it's waiting, or -1 if it isn't in the line.
+spec fn Coalescer.place_of(self, device: Device) -> Int {
+  index = @devices.index_of(device.serial, device.port) else return -1
+  if @settle_time > 0s { @line.place_of(index) } else { -1 }
+}
+
+spec fn Coalescer.stays_held(
+  self,
+  device: Device,
+  now: MonotonicTime,
+  taken_ports: Set<u64>,
+) -> Bool {
+  @is_within_hold(device, now)
+    and not (@remembered_action(device.serial, device.port) == some(Action.detach)
+      and taken_ports.has(device.port))
+}
+
+spec fn Coalescer.is_kept_as(
+  self,
+  one: Remembered,
+  now: MonotonicTime,
+  taken_ports: Set<u64>,
+) -> Bool {
+  (serial, port) = (one.device.serial, one.device.port)
+  @is_unsettled(one.device, now)
+    and @remembered_action(serial, port) == some(action_for(one.is_attached))
+    and @latest_time(serial, port) == some(one.timing.latest)
+    and one.timing.held_since
+      == if @stays_held(one.device, now, taken_ports) { @held_since(serial, port) } else { none }
+}
+
 // How many different devices are waiting.
 pub spec fn Coalescer.device_count(self) -> Int { @waiting_count() }
 
@@ -400,7 +699,7 @@ pub spec fn Coalescer.is_empty(self) -> Bool {
   @device_count() == 0
     and @remembered_count() == 0
     and @deadline is none
-    and every device: Device { @last_action(device.serial, device.port) is none }
+    and every device: Device { @remembered_action(device.serial, device.port) is none }
 }
 
 pub spec fn Coalescer.options(self) -> Options {

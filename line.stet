@@ -29,6 +29,8 @@ pub fn Line.new(capacity: u32) -> Line {
 // Adds the table's next entry, which isn't waiting yet.
 pub fn Line.add(edit self) {
   require @size < @capacity()
+  claim @size == old @size + 1 and @waiting == old @waiting and @capacity() == (old self).capacity()
+  claim every index: Int { @position(index) == (old self).position(index) }
 
   @indexes[@size] = u32(@size)
   @places[@size] = u32(@size)
@@ -38,6 +40,12 @@ pub fn Line.add(edit self) {
 // Puts an entry behind those that are waiting. One that's waiting already keeps its place.
 pub fn Line.join(edit self, index: Size) {
   require index < @size
+  claim @size == old @size and @capacity() == (old self).capacity()
+  claim @waiting == old @waiting + Int((old self).position(index) is none)
+  claim @position(index) == some((old self).position(index) else old @waiting)
+  claim every other: Int {
+    other == index or @position(other) == (old self).position(other)
+  }
 
   place = @places[index]
   if place < @waiting { return }
@@ -55,13 +63,24 @@ pub fn Line.clear(edit self) {
 
 pub fn Line.index_at(self, place: Size) -> Size {
   require place < @size
+  claim result < @size and @place_of(result) == place
+  claim every index in 0..@size {
+    if @place_of(index) == place { index == result }
+  }
 
   @indexes[place]
 }
 
 pub fn Line.capacity(self) -> Size { @indexes.size }
 
+pub spec fn Line.place_of(self, index: Int) -> Int {
+  require 0 <= index < @size
+  claim 0 <= result < @size
+
+  @places[index]
+}
+
 // An entry's place, or none if it isn't waiting.
 pub spec fn Line.position(self, index: Int) -> Int? {
-  if 0 <= index < @size and @places[index] < @waiting { Int(@places[index]) } else { none }
+  if 0 <= index < @size and @place_of(index) < @waiting { @place_of(index) } else { none }
 }

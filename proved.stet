@@ -144,7 +144,7 @@ pub fn coalesce_window(
   }
 
   for done, event in events {
-    invariant coalescer.options() == options and coalescer.device_count() <= done
+    invariant coalescer.options() == options and coalescer.remembered_count() <= done
     invariant every device: Device {
       (coalescer.position(device.serial, device.port) is not none)
         == (first_event(events, device) < done)
@@ -188,7 +188,7 @@ pub fn is_due_after(edit coalescer: Coalescer, events: [Event], now: MonotonicTi
 
   for done, event in events {
     invariant if opener is some(i) and i < done {
-      coalescer.deadline == some(events[i].time + options.window)
+      coalescer.has_open_window() and coalescer.deadline == some(events[i].time + options.window)
     } else {
       coalescer.is_empty()
     }

@@ -53,6 +53,7 @@ fn measure_holding(load: Load) {
   half = load.devices / 2
   devices = devices_of(load, ports: half)
   (leaving, arriving) = (devices[..half], devices[half..])
+  first_arrival = half.zero_pad(load.serial_size).into_bytes()
   options = Options {
     capacity: load.devices,
     max_serial_size: load.serial_size,
@@ -75,7 +76,7 @@ fn measure_holding(load: Load) {
     }
 
     recorded = Clock.monotonic()
-    changes = coalescer.close_at(start + 300ms, device => device == leaving[Int(device.port)])
+    changes = coalescer.close_at(start + 300ms, device => device.serial < first_arrival)
     closing += Clock.monotonic() - recorded
     if changes.map(change => change.device) != devices { panic("the wrong devices changed") }
 

@@ -335,7 +335,19 @@ pub fn Coalescer.close_at(
   detaches = @news(:detach, now, taken_ports, was_attached)
 
   @start_again(@still_remembered(now, taken_ports), now)
-  detaches + attaches
+  changes = detaches + attaches
+
+  // No attach depends on `taken_ports`, so it's just the ports of the attaches that are reported.
+  prove every port: u64 {
+    taken_ports.has(port)
+      == changes.any(change => change.action is :attach and change.device.port == port)
+  }
+
+  prove every device: Device {
+    @is_held(device) == (old self).stays_held(device, now, taken_ports)
+  }
+
+  changes
 }
 
 // The changes of one kind that a timed close reports.
@@ -369,15 +381,29 @@ fn Coalescer.news(
           and was_attached(change.device) == (action is :detach))
     }
 
-    index = @index_at(place)
-    if action_for(@devices.is_attached_at(index)) == action
-        and not @keeps_hold(index, now, taken_ports) {
-      device = @device_at(index)
-      if was_attached(device) == (action is :detach) { changes.push(Change { action, device }) }
-    }
+    change = @unheld_change_at(place, action, now, taken_ports) else continue
+    if was_attached(change.device) == (action is :detach) { changes.push(change) }
   }
 
   changes
+}
+
+// The latest event of a device that's waiting, if it's of this kind and isn't to be held back.
+fn Coalescer.unheld_change_at(
+  self,
+  place: Size,
+  action: Action,
+  now: MonotonicTime,
+  taken_ports: Set<u64>,
+) -> Change? {
+  require @settle_time > 0s, place < @waiting_count()
+
+  index = @index_at(place)
+  if action_for(@devices.is_attached_at(index)) != action or @keeps_hold(index, now, taken_ports) {
+    return none
+  }
+
+  @change_at(place)
 }
 
 // Whether a device is still held after a timed close that reports attaches on `taken_ports`.
@@ -640,6 +666,8 @@ pub spec fn Coalescer.runs_out_by(self, device: Device, moment: MonotonicTime) -
 // The deadline is the first moment at which some device's time has run out, and a window's length
 // has passed since the close. There's one only if a device is remembered.
 pub spec fn Coalescer.is_due_when_time_runs_out(self, closed: MonotonicTime) -> Bool {
+  opaque
+
   deadline = @deadline else return @is_empty()
   deadline >= closed + @window
     and (any device: Device { @runs_out_by(device, deadline) })

@@ -199,6 +199,90 @@ pub fn is_due_after(edit coalescer: Coalescer, events: [Event], now: MonotonicTi
   coalescer.is_due(now)
 }
 
+// What a timed close says, and what it leaves out.
+pub fn timed_changes(
+  edit coalescer: Coalescer,
+  attached: Set<Device>,
+  now: MonotonicTime,
+) -> List<Change> {
+  // A device that stays held isn't mentioned.
+  claim every change in result { not coalescer.is_held(change.device) }
+
+  // By the time that the manager hears of an arrival, it has heard of every device that really
+  // went, except those that are held. None of those was on the arrival's port.
+  claim every j, arrival in result {
+    every gone: Device {
+      if arrival.action is :attach
+          and attached.has(gone)
+          and not will_be_attached(old coalescer, attached, gone) {
+        result[..j].has(Change { action: :detach, device: gone })
+          or (coalescer.is_held(gone) and gone.port != arrival.device.port)
+      }
+    }
+  }
+
+  // A manager that closes whenever it's due doesn't spin, except at the clock's last moment.
+  claim if coalescer.deadline is some(deadline) {
+    deadline > now or now == MonotonicTime.distant_future()
+  }
+
+  coalescer.close_at(now, device => attached.has(device))
+}
+
+// Holding only delays. After a timed close, the manager agrees with the raw events on every device
+// that isn't held, and a plain close would then bring the rest into line. `closes[i]` has the times
+// of the timed closes before event `i`, which can be any times at all.
+pub fn replay_with_holds(
+  edit coalescer: Coalescer,
+  previous: Set<Device>,
+  events: [Event],
+  closes: [List<MonotonicTime>],
+  last_close: MonotonicTime,
+) -> Set<Device> {
+  proved require coalescer.is_empty()
+  require closes.size == events.size
+
+  spec max_serial_size = (old coalescer).options().max_serial_size
+
+  claim succeeds
+  claim if succeeds and replay(previous, events) returns expected {
+    every device: Device {
+      if device.serial.size <= max_serial_size {
+        (coalescer.is_held(device) or result.has(device) == expected.has(device))
+          and will_be_attached(coalescer, result, device) == expected.has(device)
+      } else {
+        result.has(device) == previous.has(device)
+      }
+    }
+  }
+
+  var attached = copy previous
+  for i, event in events {
+    invariant coalescer.options().max_serial_size == max_serial_size
+    invariant every device: Device {
+      if device.serial.size > max_serial_size {
+        coalescer.last_action(device.serial, device.port) is none
+          and attached.has(device) == previous.has(device)
+      }
+    }
+
+    invariant if replay.given(previous, events).reaches(i) {
+      every device: Device {
+        if device.serial.size <= max_serial_size {
+          will_be_attached(coalescer, attached, device)
+            == replay.given(previous, events).after(i).attached.has(device)
+        }
+      }
+    }
+
+    catch_up_at_each(edit coalescer, edit attached, closes[i])
+    record_or_make_room(edit coalescer, edit attached, event)
+  }
+
+  catch_up_at(edit coalescer, edit attached, last_close)
+  attached
+}
+
 // Closes the window, and applies its changes.
 fn catch_up(edit coalescer: Coalescer, edit attached: Set<Device>) {
   claim coalescer.is_empty() and coalescer.options() == (old coalescer).options()
@@ -207,6 +291,49 @@ fn catch_up(edit coalescer: Coalescer, edit attached: Set<Device>) {
   }
 
   changes = coalescer.close(device => attached.has(device))
+  apply(edit attached, changes)
+}
+
+fn catch_up_at(edit coalescer: Coalescer, edit attached: Set<Device>, now: MonotonicTime) {
+  claim coalescer.options() == (old coalescer).options()
+  claim is_only_delayed(old coalescer, old attached, coalescer, attached)
+  claim every device: Device {
+    coalescer.is_held(device) or coalescer.last_action(device.serial, device.port) is none
+  }
+
+  changes = coalescer.close_at(now, device => attached.has(device))
+  apply(edit attached, changes)
+}
+
+fn catch_up_at_each(edit coalescer: Coalescer, edit attached: Set<Device>, times: [MonotonicTime]) {
+  claim coalescer.options() == (old coalescer).options()
+  claim is_only_delayed(old coalescer, old attached, coalescer, attached)
+
+  for now in times {
+    invariant coalescer.options() == (old coalescer).options()
+    invariant is_only_delayed(old coalescer, old attached, coalescer, attached)
+
+    catch_up_at(edit coalescer, edit attached, now)
+  }
+}
+
+// Handles refusals as README.md says to.
+inline fn record_or_make_room(edit coalescer: Coalescer, edit attached: Set<Device>, event: Event) {
+  coalescer.record(event.action, event.device.serial, event.device.port, event.time) catch refusal {
+    if refusal is :serial_too_long { return }
+    catch_up(edit coalescer, edit attached)
+    coalescer.record(event.action, event.device.serial, event.device.port, event.time)
+  }
+}
+
+fn apply(edit attached: Set<Device>, changes: [Change]) {
+  proved require changes.all_distinct(change => change.device)
+  claim every device: Device {
+    attached.has(device)
+      == (changes.has(Change { action: :attach, device })
+        or ((old attached).has(device) and not changes.has(Change { action: :detach, device })))
+  }
+
   for i, change in changes {
     invariant every device: Device {
       attached.has(device)
@@ -222,10 +349,25 @@ fn catch_up(edit coalescer: Coalescer, edit attached: Set<Device>) {
   }
 }
 
-// What the manager's set will say of a device once the open window has been closed.
+// What the manager's set will say of a device after a plain close.
 spec fn will_be_attached(coalescer: Coalescer, attached: Set<Device>, device: Device) -> Bool {
   action = coalescer.last_action(device.serial, device.port) else return attached.has(device)
   action is :attach
+}
+
+// Nothing that was waiting is lost, and no other device is touched.
+spec fn is_only_delayed(
+  before: Coalescer,
+  had: Set<Device>,
+  after: Coalescer,
+  has: Set<Device>,
+) -> Bool {
+  every device: Device {
+    will_be_attached(after, has, device) == will_be_attached(before, had, device)
+      and if before.last_action(device.serial, device.port) is none {
+        after.last_action(device.serial, device.port) is none and has.has(device) == had.has(device)
+      }
+  }
 }
 
 spec fn is_last_for_device(events: [Event], index: Int, end: Int) -> Bool {

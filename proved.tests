@@ -46,3 +46,23 @@ test "a window is due 100 ms after its first event, whatever comes later or over
   now = MonotonicTime.distant_past() + 1ms * ms
   expect is_due_after(edit coalescer, sample_events(), now) == (ms >= 100)
 }
+
+fn at(ms: Int) -> MonotonicTime { MonotonicTime.distant_past() + 1ms * ms }
+
+test "a replay with holds leaves out only the devices that haven't settled" {
+  (last_close, expected) = each((450, "hub pen"), (650, "hub"), (900, "hub mouse"))
+  var coalescer = Coalescer.new([0; 32], Options { settle_time: 500ms })
+  closes: List<List<MonotonicTime>> = [[], [], [], [at(100)], [], [at(250), at(350)]]
+  previous = devices(["disk", "mouse"])
+  expect replay_with_holds(edit coalescer, previous, sample_events(), closes, at(last_close))
+    == devices(expected.words().map(word => copy word))
+}
+
+test "a timed close mentions a held departure only when its port is taken" {
+  var coalescer = Coalescer.new([0; 32], Options { settle_time: 500ms })
+  for action in [Action.attach, :detach] { coalescer.record(action, "pen", 1, at(0)) }
+  expect timed_changes(edit coalescer, devices(["pen"]), at(100)) == []
+  coalescer.record(:attach, "hub", 1, at(200))
+  expect timed_changes(edit coalescer, devices(["pen"]), at(300)).map(change => change.action)
+    == [:detach, :attach]
+}

@@ -283,6 +283,69 @@ pub fn replay_with_holds(
   attached
 }
 
+// Holding doesn't delay for long. This runs a manager that makes a timed close at each deadline,
+// and stops it at any moment. No hold has then outlasted the longest by more than two windows.
+pub fn run_on_time(
+  edit coalescer: Coalescer,
+  previous: Set<Device>,
+  events: [Event],
+  now: MonotonicTime,
+) -> Set<Device> {
+  proved require coalescer.is_empty()
+  require every i in 1..events.size { events[i - 1].time <= events[i].time }
+
+  spec options = (old coalescer).options()
+
+  claim succeeds
+  claim every device: Device {
+    if coalescer.held_since(device.serial, device.port) is some(since) {
+      (now - since).micros() <= length_of(options.longest_hold) + 2 * length_of(options.window)
+    }
+  }
+
+  var attached = copy previous, present = MonotonicTime.distant_past()
+  for i, event in events {
+    invariant coalescer.options() == options and is_on_time(coalescer, present)
+    invariant present == if i == 0 { MonotonicTime.distant_past() } else { events[i - 1].time }
+
+    wait_until(edit coalescer, edit attached, present, event.time)
+    present = event.time
+    record_or_make_room(edit coalescer, edit attached, event)
+  }
+
+  wait_until(edit coalescer, edit attached, present, now)
+  attached
+}
+
+// Makes a timed close at each deadline up to `end`, or at once if a deadline has passed already.
+fn wait_until(
+  edit coalescer: Coalescer,
+  edit attached: Set<Device>,
+  present: MonotonicTime,
+  end: MonotonicTime,
+) {
+  proved require is_on_time(coalescer, present)
+  claim coalescer.options() == (old coalescer).options()
+  claim is_on_time(coalescer, present) and not coalescer.is_due(end)
+
+  while coalescer.deadline is some(deadline) and deadline <= end {
+    invariant coalescer.options() == (old coalescer).options() and is_on_time(coalescer, present)
+
+    now = max(deadline, present)
+    changes = coalescer.close_at(now, device => attached.has(device))
+    apply(edit attached, changes)
+
+    // A hold that's left can't have run out, so the next close is within a window of its end.
+    spec options = coalescer.options()
+    prove every device: Device {
+      if coalescer.held_since(device.serial, device.port) is some(since) {
+        now - since < options.longest_hold
+          and coalescer.runs_out_by(device, max(since + options.longest_hold, now + options.window))
+      }
+    }
+  }
+}
+
 // Closes the window, and applies its changes.
 fn catch_up(edit coalescer: Coalescer, edit attached: Set<Device>) {
   claim coalescer.is_empty() and coalescer.options() == (old coalescer).options()
@@ -369,6 +432,22 @@ spec fn is_only_delayed(
       }
   }
 }
+
+// The next close is at most a window after any hold runs out, or two once an event has moved it.
+spec fn is_on_time(coalescer: Coalescer, present: MonotonicTime) -> Bool {
+  deadline = coalescer.deadline else return true
+  window = length_of(coalescer.options().window)
+  slack = if coalescer.has_open_window() { 2 * window } else { window }
+  (not coalescer.has_open_window() or (deadline - present).micros() <= window)
+    and every device: Device {
+      if coalescer.held_since(device.serial, device.port) is some(since) {
+        (deadline - since).micros() <= length_of(coalescer.options().longest_hold) + slack
+      }
+    }
+}
+
+// In microseconds, since a sum of Durations is clamped. A negative length counts as zero.
+spec fn length_of(duration: Duration) -> Int { max(duration.micros(), 0) }
 
 spec fn is_last_for_device(events: [Event], index: Int, end: Int) -> Bool {
   require 0 <= index < end <= events.size

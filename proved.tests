@@ -66,3 +66,16 @@ test "a timed close mentions a held departure only when its port is taken" {
   expect timed_changes(edit coalescer, devices(["pen"]), at(300)).map(change => change.action)
     == [:detach, :attach]
 }
+
+test "an event just before a close can stretch a hold to nearly two windows over the longest" {
+  events = [
+    event(:attach, "pen", 0),
+    event(:detach, "pen", 0),
+    event(:attach, "pen", 199),
+    event(:attach, "pen", 398),
+  ]
+
+  ms = each(497, 498)
+  var coalescer = Coalescer.new([0; 32], Options { settle_time: 1s, longest_hold: 300ms })
+  expect run_on_time(edit coalescer, Set(), events, at(ms)).has_all(devices(["pen"])) == (ms == 498)
+}

@@ -1,7 +1,9 @@
 # Notes
 
 ## Open questions
-None.
+- Is rule 11 meant for times that run backwards? It's taken not to be. A flap that's stamped long
+  before its window opened can already be older than the bound, and no later event moves a deadline.
+  Such a hold ends at that window's close.
 
 ## Rules that must always hold
 1. After any close, the manager agrees with the raw events on every device that isn't held.
@@ -18,7 +20,7 @@ None.
    every departure so far, except those that are held. None from the arrival's own port stays held.
 10. Recording an event doesn't search the whole table, whatever its capacity.
 11. If the manager closes at each deadline, no hold outlasts the longest hold by more than two
-    windows, counting a negative length as zero.
+    windows, counting a negative length as zero. That's for times that don't run backwards.
 12. A held device isn't mentioned until it's released.
 
 ## Other rules

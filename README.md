@@ -2,6 +2,7 @@
 Plugging in a hub or jiggling a cable can send a device manager hundreds of attach and detach events
 in a second. This package gathers them for one short window, and hands over only the net changes, so
 the manager sees each device come or go once. A device is a serial number and a port together.
+It can also hold back a device that flaps for longer than a window, until that device settles.
 
 Add it to your program with `stet add PATH/TO/THIS/FOLDER devices/hotplug`. Then write
 `may reveal`, indented, below its entry in your package.stet, which lets it hash with your secret key.
@@ -34,22 +35,100 @@ fn main() {
 | `Coalescer.new(key, options)` | Allocates the table. Keep the 32-byte key secret: it stops hostile serial numbers from crowding one bucket. Every byte counts, so a 16-byte secret can go in either half, or in both. |
 | `record(action, serial, port, now)` | Adds an event. The first one opens a window. It fails with `:overflow` or `:serial_too_long`, and then changes nothing. |
 | `deadline`, `is_due(now)` | Say when to close the window. The package has no timer, so wait for your next event or the deadline, whichever is first. |
-| `close(was_attached)` | Ends the window, and returns its changes in a new list, detaches first. `was_attached` says whether you have a device, counting every earlier window's changes. |
+| `close(was_attached)` | Ends the window, and returns its changes in a new list, detaches first. `was_attached` says whether you have a device, counting every earlier window's changes. It releases and forgets every device. |
+| `close_at(now, was_attached)` | The timed close. It's like `close`, but leaves out the devices that stay held, and remembers those that haven't settled. With holding off, the two are the same. |
+| `held_devices()` | Lists the devices that are held, in the order that they'd be reported. |
 
-Catch both refusals, or one hostile device can stop your manager. After an `:overflow`, close the
-window and record the event again. It then always fits. After `:serial_too_long`, log the event and
+Catch both refusals, or one hostile device can stop your manager. After an `:overflow`, call
+`close` and record the event again. It then always fits. After `:serial_too_long`, log the event and
 go on. demo/main.stet is a manager that does both. It plays a made-up burst, so it has no timer.
 
 | Option | Default | Meaning |
 |-|-|-|
 | `window` | 100ms | How long after its first event a window is due |
-| `capacity` | 1024 | How many different devices one window can track |
+| `capacity` | 1024 | How many different devices can be tracked at once, counting those that are remembered |
 | `max_serial_size` | 378 | The longest serial number, in bytes. The default fits any USB string, as UTF-8 |
+| `settle_time` | 0s | How long a flapping device has to be quiet to be released. Zero or less turns holding off |
+| `longest_hold` | 5s | How long after the flap that began its hold a device is released anyway |
 
-The table takes about `capacity * (max_serial_size + 48)` bytes. In bench/main.stet, recording an
-event with a 16-byte serial number took 30 to 40 ns among 127 devices, and 210 ns among a million.
+The table takes about `capacity * (max_serial_size + 48)` bytes, and holding adds at most 32 for each
+device. In bench/main.stet, recording an event with a 16-byte serial number took 30 to 40 ns among
+127 devices, and 150 to 210 ns among a million, with holding off or on.
 To build that or the demo, run `stet build bench/main.stet -o tmp/bench` or
 `stet build demo/main.stet -o tmp/demo`.
+
+## Holding back a loose cable
+A device *flaps* when an event reverses its previous one, less than `settle_time` after it. It's then
+held, and no other device waits for it. `close_at` releases it when any of these is true, and reports
+its latest event if that's news to you.
+- `settle_time` has passed since its latest event.
+- `longest_hold` has passed since the flap that began its hold.
+- Its latest event is a detach, and this close reports an attach on its port.
+
+To notice a slow flap, `close_at` remembers every device until `settle_time` has passed since its
+latest event. While any is remembered there's a `deadline`, even with no new events. Any call to
+`record` or a close can move it, earlier or later, so read it again before each wait.
+
+```stet
+import clock
+import devices/hotplug { Action, Change, Coalescer, Device, Options }
+
+data Event { action: Action, serial: List<u8>, port: u64 }
+
+// Your source of events. It waits for one, but answers `:quiet` once `until` has come.
+port Bus {
+  next(until: MonotonicTime?) within forever -> event(Event) | quiet | closed
+}
+
+fn manage() {
+  var coalescer = Coalescer.new(clock.random_key(), Options { settle_time: 500ms })
+  var attached = Set<Device>()
+  loop {
+    answer = Bus.next(coalescer.deadline)
+    now = Clock.monotonic()
+
+    // This comes first, and after every wait, so that a busy bus can't put off a close.
+    if coalescer.is_due(now) {
+      changes = coalescer.close_at(now, device => attached.has(device))
+      apply(edit attached, changes)
+      for device in coalescer.held_devices() { Log.line("port {device.port} may be loose") }
+    }
+
+    match answer {
+      :event(event) => coalescer.record(event.action, event.serial, event.port, now) catch refusal {
+        match refusal {
+          :overflow => {
+            // Only the plain close is sure to make room.
+            release_all(edit coalescer, edit attached)
+            coalescer.record(event.action, event.serial, event.port, now)
+          }
+          :serial_too_long => Log.line("ignored a device on port {event.port}: {refusal}")
+        }
+      }
+      :quiet | :timed_out => {}
+      :closed | :canceled | :malformed => break
+    }
+  }
+
+  release_all(edit coalescer, edit attached)
+}
+
+fn release_all(edit coalescer: Coalescer, edit attached: Set<Device>) {
+  changes = coalescer.close(device => attached.has(device))
+  apply(edit attached, changes)
+}
+
+fn apply(edit attached: Set<Device>, changes: [Change]) {
+  for change in changes {
+    match change.action {
+      :attach => attached.add(change.device)
+      :detach => _ = attached.swap_remove(change.device)
+    }
+
+    Console.print("{change.action} on port {change.device.port}")
+  }
+}
+```
 
 ## Limits
 - **An attach and then a detach don't always cancel.** If you already had the device, the detach is
@@ -57,19 +136,42 @@ To build that or the demo, run `stet build bench/main.stet -o tmp/bench` or
 - **A replug within one window isn't mentioned,** though the device may have lost power and state.
   Nor is a swap, on one port, of two devices whose serial numbers are the same or both empty.
 - **A device can be reported before its hub.** The package doesn't know which device is behind which
-  hub. It promises only that detaches come before attaches, each in first-seen order.
-- **Events cancel, and are put in order, only within a window.** If a deadline or an overflow falls
-  between two events, you can hear of a device that came and went, or of an attach before the detach
-  that frees its port.
+  hub. It promises only that detaches come before attaches, each in the order of its device's
+  earliest event that no close has dealt with. A close deals with all that it doesn't leave held.
+- **Events cancel, and are put in order, only within a window or a hold.** If a deadline or an
+  overflow falls between two events, you can hear of a device that came and went, or of an attach
+  before the detach that frees its port.
 - **A device whose events cancel out keeps its room until the window is closed.** Choose a `capacity`
   for every device that may have an event in one window. If more than that bounce in turn, each
   window overflows, and nothing may be coalesced.
 - **If you queue changes, `was_attached` must count what's queued.** Otherwise, while a device's
   attach is in your queue, its detach is dropped with no warning, and you keep a device that's gone.
 
+With holding on, there are these too.
+- **A flap is only noticed at the reversal.** If a close falls before that, you've heard of the first
+  event already, so a slow flap can give two changes.
+- **You're out of date on a held device.** You may keep a driver for one that has gone. A sound
+  device that's unplugged and replugged within `settle_time` is held too, and if it ends as you last
+  heard, you never hear of it.
+- **A hold can outlast `longest_hold` by two windows,** and by more if you close late, or give times
+  that run backwards. Such a time counts as a negative gap, so it makes a reversal a flap, and
+  brings no release nearer.
+- **A cable that never settles can still give a change** each time that `longest_hold` runs out. One
+  whose reversals are `settle_time` or more apart is never held.
+- **An arrival can come before a held departure from another port.** So a device that moves can be on
+  two ports for a while, and the devices behind a held hub can be reported without it.
+- **Remembered devices take up room.** Choose a `capacity` for every device that may have an event
+  within `settle_time` and two windows. The `close` after an overflow ends every hold, and forgets
+  every device, as does any other call of it.
+- **`close_at` allocates, and takes time for every remembered device,** whether or not it had an event.
+  In the benchmark, that was 75 ns each among 128 devices, and 380 ns among a million. With a
+  `window` of zero, you pay it at every event.
+
 ## What's proved
 These are in proved.stet, for a manager that keeps its devices in a Set, and that handles refusals
-as described above.
+as described above. The first six are about windows that begin with no device remembered, and end
+with the plain close. With holding off, every window begins so, and the claims on `close_at` below
+cover the timed close.
 - Applying the changes leaves the same devices as applying every raw event in order, however
   deadlines and overflows cut the events into windows. Events may repeat or contradict each other.
   A device whose serial number is too long stays as it was, and affects no other.
@@ -83,22 +185,41 @@ as described above.
   first seen in the window.
 - `is_due` is true from one window's length after the first event that was accepted, whatever events
   follow, and until the window is closed. It's false before that, except at the clock's last moment.
+- After a timed close, the manager agrees with the raw events on every device that isn't held, and
+  a plain close would bring the rest into line. That's so whatever the times of events and closes.
+- If the events' times don't run backwards, and the manager makes a timed close at each deadline, no
+  hold outlasts `longest_hold` by more than two windows. A negative length counts as zero.
+- A timed close doesn't mention a device that it leaves held.
+- Before an arrival in a timed close, the manager has heard of every device that went, except those
+  that stay held. None of those was on the arrival's port.
+- The deadline after a timed close is later than that close, except at the clock's last moment.
 
 These are claims on the calls themselves.
 - `record` refuses an event exactly when its serial number is too long, or its device is new and the
-  window is at capacity. A refusal changes nothing.
-- A window's first event sets its deadline, and later events don't move it.
+  table is at capacity, counting remembered devices. A refusal changes nothing.
+- The first event after a close sets the deadline, and later events don't move it.
+- An event starts a hold exactly when it's a flap and no hold is running. It never ends or restarts
+  one, and affects no other device.
+- `held_devices` lists just the held devices, each once, in the order given above.
+- `close_at` releases exactly the devices that the three rules name. It reports a device once, by its
+  latest event, exactly when it isn't left held, has an event that no close has dealt with, and is
+  news. Detaches come first, and each kind is in the order given above.
+- `close_at` remembers exactly the devices whose settle time hasn't passed, and none with holding
+  off. The deadline is then the first moment at which one's settle time or longest hold runs out, but
+  no sooner than a window after the close. If none is remembered, there's no deadline.
+- `close` leaves no device held or remembered.
 - In every window, a device's bucket comes from SipHash-1-3 of its whole port and serial number,
   keyed with the first 16 bytes of the SHA-256 of your whole key. There are at least twice as many
   buckets as `capacity`.
 - `record` never allocates or frees memory, and always ends.
-- No call panics, unless memory runs out in `new` or `close`, or your own `was_attached` panics.
+- No call panics, unless memory runs out in `new`, `held_devices` or a close, or your own
+  `was_attached` panics.
 
 ## Where the proofs stop
 - That nobody can crowd a bucket without the key isn't proved. It rests on SipHash-1-3 and SHA-256,
   and on at least half of your key being random and secret.
 - Your `was_attached` has to say truly whether you have the device. Nothing checks that.
-- What `close` returns, and that `record` doesn't use the heap, are checked in this repository, and
+- What a close returns, and that `record` doesn't use the heap, are checked in this repository, and
   not again in your program unless you claim them there. test/importer.sh shows how. A JavaScript
   build never checks the heap.
 - The system may still take time to map a part of the table when `record` first touches it.
@@ -113,10 +234,11 @@ These are claims on the calls themselves.
 - `record` doesn't search the whole table. At the default capacity, and at others from 1 to 4096, it
   never finds a device that the test has taken out of its bucket. Tables with room for a million
   devices are tested by a time limit.
-- `close` doesn't sweep the whole table. The test is that time limit, so it wouldn't notice a sweep
+- Neither close sweeps the whole table. The test is that time limit, so it wouldn't notice a sweep
   of small tables only.
 - A program that says `must not panic` and `must terminate` can add the package, and be released.
 - A refusal's message names the option that caused it.
+- The loop above gives one change for a loose cable, and handles both refusals.
 - The demo's manager loses no event whose serial number fits, and logs the others.
 - The benchmark's windows of up to a million devices give the right changes. The figures for time
   and memory above aren't checked.

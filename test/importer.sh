@@ -14,9 +14,9 @@ cd manager
 stet add "$package" devices/hotplug || [ $? = 3 ]
 echo "  may reveal" >> package.stet
 
-# README.md's example.
+# README.md's first example.
 printf 'must not panic\nmust terminate\n\n' > src/main.stet
-sed -n '/^```stet$/,/^```$/p' "$package/README.md" | grep -v '^```' >> src/main.stet
+awk '/^```/ { inside = /stet$/ && ++seen == 1; next } inside' "$package/README.md" >> src/main.stet
 stet release
 [ "$(out/main)" = "attach on port 1" ]
 

@@ -210,10 +210,6 @@ pub fn Coalescer.held_devices(self) -> List<Device> {
       held.has(device) == (@is_held(device) and @is_before(device, place))
     }
 
-    invariant every j, later in held {
-      every earlier in held[..j] { @was_seen_before(earlier, later) }
-    }
-
     index = @index_at(place)
     if @timings[index].held_since is not none { held.push(@device_at(index)) }
   }
@@ -491,7 +487,6 @@ fn Coalescer.start_again(edit self, kept: [Remembered], now: MonotonicTime) {
     invariant @devices.size == done and @line.size == done
     invariant @devices.capacity() == (old @devices).capacity()
       and @line.capacity() == @devices.capacity()
-    invariant @devices.hash_key() == (old @devices).hash_key()
     invariant @devices.max_serial_size == (old @devices).max_serial_size
     invariant every other: Device {
       if @devices.index_of(other.serial, other.port) is some(i) { kept[i].device == other }
@@ -514,7 +509,6 @@ fn Coalescer.start_again(edit self, kept: [Remembered], now: MonotonicTime) {
       }
     }
 
-    prove every i in 0..done { kept[i].device != device }
     prove @devices.index_of(device.serial, device.port) is none
 
     slot = @devices.put(device.serial, device.port, is_attached) else panic("it fitted before")
@@ -533,7 +527,6 @@ fn Coalescer.start_again(edit self, kept: [Remembered], now: MonotonicTime) {
   earliest = first.timing.runs_out(@settle_time, @longest_hold)
   @deadline = max(earliest, now + @window)
 
-  prove @timing(first.device.serial, first.device.port) == some(first.timing)
   prove @runs_out_by(first.device, max(earliest, now + @window))
   prove every i in 0..kept.size {
     earliest <= @timings[i].runs_out(@settle_time, @longest_hold)

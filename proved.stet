@@ -329,6 +329,7 @@ fn wait_until(
   claim is_on_time(coalescer, present) and not coalescer.is_due(end)
 
   while coalescer.deadline is some(deadline) and deadline <= end {
+    // Each close leaves the next one due in time.
     invariant coalescer.options() == (old coalescer).options() and is_on_time(coalescer, present)
 
     now = max(deadline, present)
@@ -372,12 +373,7 @@ fn catch_up_at_each(edit coalescer: Coalescer, edit attached: Set<Device>, times
   claim coalescer.options() == (old coalescer).options()
   claim is_only_delayed(old coalescer, old attached, coalescer, attached)
 
-  for now in times {
-    invariant coalescer.options() == (old coalescer).options()
-    invariant is_only_delayed(old coalescer, old attached, coalescer, attached)
-
-    catch_up_at(edit coalescer, edit attached, now)
-  }
+  for now in times { catch_up_at(edit coalescer, edit attached, now) }
 }
 
 // Handles refusals as README.md says to.

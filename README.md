@@ -51,16 +51,15 @@ go on. demo/main.stet is a manager that does both. It plays a made-up burst, so 
 | `settle_time` | 0s | How long a flapping device has to be quiet to be released. Zero or less turns holding off |
 | `longest_hold` | 5s | How long after the flap that began its hold a device is released anyway |
 
-The table takes about `capacity * (max_serial_size + 48)` bytes, and holding adds at most 32 for each
-device. In bench/main.stet, recording an event with a 16-byte serial number took 30 to 40 ns among
-127 devices, and 150 to 210 ns among a million, with holding off or on.
-To build that or the demo, run `stet build bench/main.stet -o tmp/bench` or
-`stet build demo/main.stet -o tmp/demo`.
+The table takes about `capacity * (max_serial_size + 48)` bytes, and holding adds at most 32 for
+each device. In bench/main.stet, recording an event with a 16-byte serial number took 30 to 40 ns
+among 127 devices, and 150 to 210 ns among a million, with holding off or on. To build that or the
+demo, run `stet build bench/main.stet -o tmp/bench` or `stet build demo/main.stet -o tmp/demo`.
 
 ## Holding back a loose cable
-A device *flaps* when an event reverses its previous one, less than `settle_time` after it. It's then
-held, and no other device waits for it. `close_at` releases it when any of these is true, and reports
-its latest event if that's news to you.
+A device *flaps* when an event reverses its previous one, less than `settle_time` after it. It's
+then held, and no other device waits for it. `close_at` releases it when any of these is true, and
+reports its latest event if that's news to you.
 - `settle_time` has passed since its latest event.
 - `longest_hold` has passed since the flap that began its hold.
 - Its latest event is a detach, and this close reports an attach on its port.
@@ -148,8 +147,8 @@ fn apply(edit attached: Set<Device>, changes: [Change]) {
   attach is in your queue, its detach is dropped with no warning, and you keep a device that's gone.
 
 With holding on, there are these too.
-- **A flap is only noticed at the reversal.** If a close falls before that, you've heard of the first
-  event already, so a slow flap can give two changes.
+- **A flap is only noticed at the reversal.** If a close falls before that, you've heard of the
+  first event already, so a slow flap can give two changes.
 - **You're out of date on a held device.** You may keep a driver for one that has gone. A sound
   device that's unplugged and replugged within `settle_time` is held too, and if it ends as you last
   heard, you never hear of it.
@@ -158,13 +157,13 @@ With holding on, there are these too.
   brings no release nearer.
 - **A cable that never settles can still give a change** each time that `longest_hold` runs out. One
   whose reversals are `settle_time` or more apart is never held.
-- **An arrival can come before a held departure from another port.** So a device that moves can be on
-  two ports for a while, and the devices behind a held hub can be reported without it.
+- **An arrival can come before a held departure from another port.** So a device that moves can be
+  on two ports for a while, and the devices behind a held hub can be reported without it.
 - **Remembered devices take up room.** Choose a `capacity` for every device that may have an event
   within `settle_time` and two windows. The `close` after an overflow ends every hold, and forgets
   every device, as does any other call of it.
-- **`close_at` allocates, and takes time for every remembered device,** whether or not it had an event.
-  In the benchmark, that was 75 ns each among 128 devices, and 380 ns among a million. With a
+- **`close_at` allocates, and takes time for every remembered device,** whether or not it had an
+  event. In the benchmark, that was 75 ns each among 128 devices, and 380 ns among a million. With a
   `window` of zero, you pay it at every event.
 
 ## What's proved
@@ -201,12 +200,12 @@ These are claims on the calls themselves.
 - An event starts a hold exactly when it's a flap and no hold is running. It never ends or restarts
   one, and affects no other device.
 - `held_devices` lists just the held devices, each once, in the order given above.
-- `close_at` releases exactly the devices that the three rules name. It reports a device once, by its
-  latest event, exactly when it isn't left held, has an event that no close has dealt with, and is
-  news. Detaches come first, and each kind is in the order given above.
+- `close_at` releases exactly the devices that the three rules name. It reports a device once, by
+  its latest event, exactly when it isn't left held, has an event that no close has dealt with, and
+  is news. Detaches come first, and each kind is in the order given above.
 - `close_at` remembers exactly the devices whose settle time hasn't passed, and none with holding
-  off. The deadline is then the first moment at which one's settle time or longest hold runs out, but
-  no sooner than a window after the close. If none is remembered, there's no deadline.
+  off. The deadline is then the first moment at which one's settle time or longest hold runs out,
+  but no sooner than a window after the close. If none is remembered, there's no deadline.
 - `close` leaves no device held or remembered.
 - In every window, a device's bucket comes from SipHash-1-3 of its whole port and serial number,
   keyed with the first 16 bytes of the SHA-256 of your whole key. There are at least twice as many

@@ -1,14 +1,15 @@
 # Notes
 
 ## Open questions
-- Is rule 11 meant for times that run backwards? It's taken not to be. A flap that's stamped long
-  before its window opened can already be older than the bound, and no later event moves a deadline.
-  Such a hold ends at that window's close.
+- Should a replug wait while its device is held? It's taken to, since rule 12 says so, though the
+  ticket has the next close report it. With holding on, a quick reset is a flap, so its driver keeps
+  the dead handle until the release.
 
 ## Rules that must always hold
 1. After any close, the manager agrees with the raw events on every device that isn't held.
 2. A device that wasn't attached, and that comes and goes within one window, is never mentioned.
-3. A device is mentioned at most once in a close, and only if it really came or went.
+3. A device is mentioned at most once in a close, and only if it really came, went or was
+   replugged.
 4. Recording an event never allocates or frees memory.
 5. An event that doesn't fit is reported, and spoils nothing that was recorded before it. After a
    plain close, it fits.
@@ -18,10 +19,14 @@
 8. A program that says `must not panic` and `must terminate` can use the package.
 9. A manager that applies a close's changes in order never hears of an arrival until it has heard of
    every departure so far, except those that are held. None from the arrival's own port stays held.
+   A replug counts as an arrival, and not as a departure.
 10. Recording an event doesn't search the whole table, whatever its capacity.
 11. If the manager closes at each deadline, no hold outlasts the longest hold by more than two
     windows, counting a negative length as zero. That's for times that don't run backwards.
 12. A held device isn't mentioned until it's released.
+13. With replugs on, the manager is never left with a dead handle. If a device that it has detaches,
+    it hears a detach or a replug, from the first close that doesn't leave the device held.
+14. No driver is reloaded for nothing. Each replug has a detach behind it, and no detach gives two.
 
 ## Other rules
 - Serial numbers are compared byte for byte, and needn't be text. An empty one is allowed, and then
@@ -47,3 +52,8 @@
 - The first event after a close sets the deadline. Until then, it's the earliest moment at which a
   remembered device's settle time or longest hold runs out, but no sooner than one window after the
   close. With no device remembered, there's none.
+- Replugs are off by default. With them on, either close reports one for a device that the manager
+  has, if its latest event is an attach and it has a detach that no close has dealt with. So a detach
+  counts for as long as its device is held, and not while the device is only remembered.
+- A replug is an attach with a mark, and no other change is marked. It takes its place among the
+  attaches, and releases a held detach on its port.

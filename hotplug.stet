@@ -1,5 +1,6 @@
 // Gathers a flurry of attach and detach events for one short window, and hands a device manager
-// only the net changes. It can also hold back a device that flaps, until that device settles.
+// only the net changes. It can also hold back a device that flaps, until that device settles, and
+// report one that was replugged.
 
 pub module
 
@@ -14,7 +15,12 @@ pub type Action = attach | detach
 // Serial numbers are compared byte for byte. The same one on another port is another device.
 pub data Device { serial: List<u8>, port: u64 }
 
-pub data Change { action: Action, device: Device }
+pub data Change {
+  action: Action,
+  device: Device,
+  // Marks the attach of a device that the manager has, and that went and came back.
+  is_replug: Bool = false,
+}
 
 pub type Capacity = device_table.Capacity
 
@@ -30,6 +36,8 @@ pub data Options {
   settle_time: Duration = 0s,
   // How long after the flap that began its hold a device is released, even if it hasn't settled.
   longest_hold: Duration = 5s,
+  // Whether a device that the manager has is reported when it detaches and attaches again.
+  report_replugs: Bool = false,
 }
 
 // Why an event wasn't recorded. After an overflow, call `close` and record the event again.
@@ -48,7 +56,7 @@ Refusal is Shown {
 pub data Timing { latest: MonotonicTime, held_since: MonotonicTime? = none }
 
 // A device that a timed close is going to remember.
-data Remembered { device: Device, is_attached: Bool, timing: Timing }
+data Remembered { device: Device, is_attached: Bool, has_detached: Bool, timing: Timing }
 
 pub type Coalescer {
   devices: DeviceTable,
@@ -56,9 +64,13 @@ pub type Coalescer {
   // holding is off. Every device in the table is then waiting, in the table's own order.
   timings: List<Timing>,
   line: Line,
+  // Whether each device has a detach that no close has dealt with. This goes by the table's indexes
+  // too, and is empty unless replugs are reported.
+  detached: List<Bool>,
   window: Duration,
   settle_time: Duration,
   longest_hold: Duration,
+  report_replugs: Bool,
   // Whether there has been an event since the last close.
   is_open: Bool = false,
   // When the next close is due. It's none while no window is open and no device is remembered.
@@ -78,6 +90,7 @@ pub type Coalescer {
       if @timings[index].held_since is not none { @line.position(index) is not none }
     }
   }
+  claim if @report_replugs { @detached.size == @devices.capacity() }
   // Every window is hashed with the key that the caller gave.
   claim every method { @hash_key() == (old self).hash_key() }
 
@@ -93,9 +106,11 @@ pub fn Coalescer.new(key: secret [u8; 32], options: Options = Options {}) -> Coa
     devices,
     timings: List.filled(room, Timing { latest: MonotonicTime.distant_past() }),
     line: Line.new(u32(room)),
+    detached: List.filled(if options.report_replugs { options.capacity } else { 0 }, false),
     window: options.window,
     settle_time: options.settle_time,
     longest_hold: options.longest_hold,
+    report_replugs: options.report_replugs,
   }
 }
 
@@ -181,6 +196,11 @@ pub fn Coalescer.record(edit self, action: Action, serial: [u8], port: u64, now:
     @line.join(slot.index)
   }
 
+  if @report_replugs {
+    edit has_detached = @detached[slot.index]
+    has_detached = action is :detach or (slot.previous is not none and has_detached)
+  }
+
   // Later events don't move the deadline, or a loose cable could hold back every other device.
   if not @is_open {
     @is_open = true
@@ -247,11 +267,8 @@ pub fn Coalescer.close(edit self, was_attached: fn(Device) -> Bool) -> List<Chan
           and was_attached(change.device) == (change.action is :detach))
     }
 
-    change = @change_at(place)
-    is_attached = change.action is :attach
-    if is_attached != was_attached(change.device) {
-      if is_attached { attaches.push(change) } else { detaches.push(change) }
-    }
+    change = @news_at(place, was_attached) else continue
+    if change.action is :attach { attaches.push(change) } else { detaches.push(change) }
   }
 
   @devices.clear()
@@ -377,29 +394,25 @@ fn Coalescer.news(
           and was_attached(change.device) == (action is :detach))
     }
 
-    change = @unheld_change_at(place, action, now, taken_ports) else continue
-    if was_attached(change.device) == (action is :detach) { changes.push(change) }
+    if not @is_ready_at(place, action, now, taken_ports) { continue }
+    changes.push(@news_at(place, was_attached) else continue)
   }
 
   changes
 }
 
-// The latest event of a device that's waiting, if it's of this kind and isn't to be held back.
-fn Coalescer.unheld_change_at(
+// Whether the latest event of a device that's waiting is of this kind, and isn't to be held back.
+fn Coalescer.is_ready_at(
   self,
   place: Size,
   action: Action,
   now: MonotonicTime,
   taken_ports: Set<u64>,
-) -> Change? {
+) -> Bool {
   require @settle_time > 0s, place < @waiting_count()
 
   index = @index_at(place)
-  if action_for(@devices.is_attached_at(index)) != action or @keeps_hold(index, now, taken_ports) {
-    return none
-  }
-
-  @change_at(place)
+  action_for(@devices.is_attached_at(index)) == action and not @keeps_hold(index, now, taken_ports)
 }
 
 // Whether a device is still held after a timed close that reports attaches on `taken_ports`.
@@ -450,7 +463,8 @@ fn Coalescer.still_remembered(self, now: MonotonicTime, taken_ports: Set<u64>) -
     if now - timing.latest >= @settle_time { continue }
     if not @keeps_hold(index, now, taken_ports) { timing.held_since = none }
     is_attached = @devices.is_attached_at(index)
-    kept.push(Remembered { device: @device_at(index), is_attached, timing })
+    has_detached = timing.held_since is not none and @has_detached_at(index)
+    kept.push(Remembered { device: @device_at(index), is_attached, has_detached, timing })
   }
 
   kept
@@ -483,7 +497,7 @@ fn Coalescer.start_again(edit self, kept: [Remembered], now: MonotonicTime) {
 
   @devices.clear()
   @line.clear()
-  for done, Remembered { device, is_attached, timing } in kept {
+  for done, Remembered { device, is_attached, has_detached, timing } in kept {
     invariant @devices.size == done and @line.size == done
     invariant @devices.capacity() == (old @devices).capacity()
       and @line.capacity() == @devices.capacity()
@@ -513,6 +527,7 @@ fn Coalescer.start_again(edit self, kept: [Remembered], now: MonotonicTime) {
 
     slot = @devices.put(device.serial, device.port, is_attached) else panic("it fitted before")
     @timings[slot.index] = timing
+    if @report_replugs { @detached[slot.index] = has_detached }
     @line.add()
     if timing.held_since is not none { @line.join(slot.index) }
   }
@@ -550,12 +565,26 @@ fn Coalescer.index_at(self, place: Size) -> Size {
   if @settle_time > 0s { @line.index_at(place) } else { place }
 }
 
-// The latest event of a device that's waiting.
-fn Coalescer.change_at(self, place: Size) -> Change {
+// What there is to tell the manager about a device that's waiting.
+fn Coalescer.news_at(self, place: Size, was_attached: fn(Device) -> Bool) -> Change? {
   require place < @waiting_count()
 
   index = @index_at(place)
-  Change { action: action_for(@devices.is_attached_at(index)), device: @device_at(index) }
+  device = @device_at(index)
+  is_attached = @devices.is_attached_at(index)
+  if is_attached != was_attached(device) {
+    Change { action: action_for(is_attached), device }
+  } else if is_attached and @has_detached_at(index) {
+    Change { action: :attach, device, is_replug: true }
+  } else {
+    none
+  }
+}
+
+fn Coalescer.has_detached_at(self, index: Size) -> Bool {
+  require index < @devices.size
+
+  @report_replugs and @detached[index]
 }
 
 fn Coalescer.device_at(self, index: Size) -> Device {
@@ -730,5 +759,6 @@ pub spec fn Coalescer.options(self) -> Options {
     max_serial_size: @devices.max_serial_size,
     settle_time: @settle_time,
     longest_hold: @longest_hold,
+    report_replugs: @report_replugs,
   }
 }

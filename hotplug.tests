@@ -124,6 +124,7 @@ test "an event that overflows spoils nothing, and fits in the next window" {
 test "the default options are the ones in README.md" {
   expect Options {} == Options { window: 100ms, capacity: 1024, max_serial_size: 378 }
   expect Options {}.settle_time == 0s and Options {}.longest_hold == 5s
+  expect not Options {}.report_replugs
 }
 
 test "by default, a window holds 1024 devices with the longest serial numbers, and no more" {

@@ -40,7 +40,9 @@ fn Manager.apply(edit self, label: Str, changes: [Change]) {
       :detach => _ = @attached.swap_remove(change.device)
     }
 
-    @heard.push("{label}: {change.action} {name_of(change.device)}")
+    if change.is_replug { expect change.action is :attach }
+    kind = if change.is_replug { "replug" } else { change.action.name }
+    @heard.push("{label}: {kind} {name_of(change.device)}")
   }
 }
 

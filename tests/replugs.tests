@@ -1,0 +1,119 @@
+// Reporting a device that was replugged. Times are in milliseconds, and "pen@1" is a pen on port 1.
+
+import hotplug { Options }
+import ./manager { Manager, at, attach, detach, flaps, holding }
+
+const replugs = Options { report_replugs: true }
+const held_replugs = Options { ..holding, report_replugs: true }
+
+test "a reset gives a replug, but only if the option is on" {
+  report_replugs = each(true, false)
+  var manager = Manager.new(Options { report_replugs }, has: ["pen@1"])
+  manager.play(flaps("pen@1", :detach, [0, 30]))
+  expect manager.finish() == if report_replugs { ["100: replug pen@1"] } else { [] }
+}
+
+test "several bounces give one replug, and a repeated attach after it gives nothing" {
+  var manager = Manager.new(replugs, has: ["pen@1"])
+  manager.play(flaps("pen@1", :detach, [0, 10, 20, 30, 40, 50]) + attach("pen@1", 200))
+  expect manager.coalescer.deadline == at(300)
+  expect manager.finish() == ["100: replug pen@1"]
+}
+
+test "a device that ends detached, or that the manager doesn't have, isn't replugged" {
+  var manager = Manager.new(replugs, has: ["pen@1"])
+  manager.play(
+    flaps("pen@1", :detach, [0, 10, 20])
+      + flaps("mouse@2", :attach, [30, 40, 50])
+      + flaps("disk@3", :attach, [60, 70])
+  )
+
+  expect manager.finish() == ["100: detach pen@1", "100: attach mouse@2"]
+}
+
+test "a close in between gives a detach and a plain attach" {
+  var manager = Manager.new(replugs, has: ["pen@1"])
+  manager.play(flaps("pen@1", :detach, [0, 150]))
+  expect manager.finish() == ["100: detach pen@1", "250: attach pen@1"]
+}
+
+test "a replug takes its place among the attaches" {
+  var manager = Manager.new(replugs, has: ["pen@1", "disk@3"])
+  manager.play(
+    attach("mouse@2", 0)
+      + flaps("pen@1", :detach, [10, 30])
+      + attach("cam@4", 20)
+      + detach("disk@3", 40)
+  )
+
+  expect manager.finish()
+    == ["100: detach disk@3", "100: attach mouse@2", "100: replug pen@1", "100: attach cam@4"]
+}
+
+test "the plain close after an overflow reports a replug" {
+  var manager = Manager.new(Options { ..replugs, capacity: 1 }, has: ["pen@1"])
+  manager.play(flaps("pen@1", :detach, [0, 10]))
+  expect manager.play(attach("mouse@2", 20)) fails :overflow
+  manager.close()
+  manager.play(attach("mouse@2", 20))
+  expect manager.finish() == ["close: replug pen@1", "120: attach mouse@2"]
+}
+
+test "a device that has settled by the close is replugged then, and forgotten" {
+  var manager = Manager.new(Options { ..replugs, settle_time: 50ms }, has: ["pen@1"])
+  manager.play(flaps("pen@1", :detach, [0, 30]))
+  manager.wait_until(100)
+  expect manager.heard == ["100: replug pen@1"] and manager.coalescer.deadline is none
+}
+
+test "a refused detach is behind no replug" {
+  var manager = Manager.new(Options { ..replugs, capacity: 1 }, has: ["pen@1", "hub@2"])
+  manager.play(attach("hub@2", 0))
+  expect manager.play(detach("pen@1", 10)) fails :overflow
+  manager.play(attach("pen@1", 200))
+  expect manager.finish() == []
+}
+
+test "a device isn't replugged for the detach of one that had its room before" {
+  options = Options { ..each(replugs, held_replugs), capacity: 1 }
+  var manager = Manager.new(options, has: ["pen@1", "hub@2"])
+  manager.play(detach("pen@1", 0) + attach("hub@2", 1000))
+  expect manager.finish() == ["100: detach pen@1"]
+}
+
+test "a held device's replug waits for its release, however many closes pass" {
+  var manager = Manager.new(held_replugs, has: ["pen@1"])
+  manager.play(flaps("pen@1", :detach, [0, 30]) + attach("mouse@2", 200) + attach("pen@1", 400))
+  expect manager.finish() == ["300: attach mouse@2", "900: replug pen@1"]
+}
+
+test "a plain close reports the replug of a held device" {
+  var manager = Manager.new(held_replugs, has: ["pen@1"])
+  manager.play(flaps("pen@1", :detach, [0, 30]))
+  manager.wait_until(100)
+  manager.close()
+  expect manager.finish() == ["close: replug pen@1"]
+}
+
+test "a device that's remembered after its replug needs a new detach for another" {
+  var manager = Manager.new(Options { ..held_replugs, longest_hold: 50ms }, has: ["pen@1"])
+  manager.play(
+    flaps("pen@1", :detach, [0, 30]) + attach("pen@1", 200) + flaps("pen@1", :detach, [400, 410])
+  )
+
+  expect manager.finish() == ["100: replug pen@1", "500: replug pen@1"]
+}
+
+test "a detach that was reported gives no replug, even if the manager has the device again" {
+  var manager = Manager.new(each(replugs, held_replugs), has: ["pen@1"])
+  had = copy manager.attached
+  manager.play(flaps("pen@1", :detach, [0, 150]))
+  manager.attached = had
+  expect manager.finish() == ["100: detach pen@1"]
+}
+
+test "a replug releases the held departure from its port" {
+  var manager = Manager.new(held_replugs, has: ["A@1", "B@1"])
+  manager.play(flaps("A@1", :detach, [0, 10]) + flaps("B@1", :detach, [450, 460, 470]))
+  expect manager.finish() == ["550: detach B@1", "550: replug A@1"]
+}

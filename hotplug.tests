@@ -213,7 +213,7 @@ test "a full window gives each device once, however often its attach is repeated
 // takes a third of the devices out of their chains. Their detaches must then miss their entries.
 test "recording looks for a device only in its bucket's chain, at any capacity" {
   sized = each(Options {}, Options { capacity: each(1, 2, 16, 127, 1025, 4096) })
-  options = Options { ..sized, settle_time: each(0ms, 500ms) }
+  options = Options { ..sized, settle_time: each(0ms, 500ms), report_replugs: each(false, true) }
   count = each(1, options.capacity.ceil_div(2), options.capacity)
   third = each(0..3)
   var coalescer = Coalescer.new(key, options)

@@ -1,5 +1,5 @@
-// Compares holding with a slow model that keeps raw events, and checks on the way for the harms
-// that must never happen. Times are in ticks, and lengths are short, so that ties are common.
+// Compares holding and replugs with a slow model that keeps raw events, and checks on the way for
+// the harms that must never happen. Times are in ticks, and lengths are short, so ties are common.
 
 import hotplug { Action, Change, Coalescer, Device, Options, Refusal }
 import random
@@ -12,7 +12,13 @@ type Length = Int where -1 <= it <= 12
 // A negative pause makes time run backwards.
 type Pause = Int where -2 <= it <= 6
 
-data Settings { capacity: SmallCapacity, window: Length, settle_time: Length, longest_hold: Length }
+data Settings {
+  capacity: SmallCapacity,
+  window: Length,
+  settle_time: Length,
+  longest_hold: Length,
+  report_replugs: Bool,
+}
 
 // With `turn_down`, the manager drops a device by itself, as if its driver had failed.
 type Step =
@@ -38,6 +44,7 @@ fn Settings.options(self) -> Options {
     max_serial_size,
     settle_time: 1us * @settle_time,
     longest_hold: 1us * @longest_hold,
+    report_replugs: @report_replugs,
   }
 }
 
@@ -89,11 +96,21 @@ fn Model.record(edit self, action: Action, device: Device, now: Int) -> Refusal?
   none
 }
 
+fn Model.is_replug(self, latest: Event, attached: Set<Device>) -> Bool {
+  fresh = @events.filter(event => event.device == latest.device and not event.is_dealt_with)
+  @settings.report_replugs
+    and attached.has(latest.device)
+    and latest.action is :attach
+    and fresh.any(event => event.action is :detach)
+}
+
 fn Model.changes(self, action: Action, attached: Set<Device>) -> List<Change> {
   @waiting()
     .filter(event => event.action == action and not @holds.has(event.device))
-    .filter(event => attached.has(event.device) != (action is :attach))
-    .map(event => Change { action, device: event.device })
+    .filter(
+      event => attached.has(event.device) != (action is :attach) or @is_replug(event, attached)
+    )
+    .map(event => Change { action, device: event.device, is_replug: @is_replug(event, attached) })
 }
 
 fn Model.close(edit self, attached: Set<Device>) -> List<Change> {
@@ -152,6 +169,8 @@ type Run {
   // What the manager has, and what it would have if it had been given every accepted event.
   attached: Set<Device>,
   raw: Set<Device>,
+  // The manager's devices that have detached since their drivers were loaded.
+  dead: Set<Device> = Set(),
   now: Int = 0,
   // When each held device first appeared in the coalescer's own list.
   listed_since: Map<Device, Int> = Map(),
@@ -167,6 +186,7 @@ fn apply(edit attached: Set<Device>, action: Action, device: Device) {
 fn Run.try_record(edit self, action: Action, device: Device) -> Refusal? {
   @coalescer.record(action, device.serial, device.port, at(@now)) catch refusal { return refusal }
   apply(edit @raw, action, device)
+  if action is :detach and @attached.has(device) { @dead.add(device) }
   none
 }
 
@@ -182,9 +202,14 @@ fn Run.hear(edit self, changes: [Change]) {
       }
     }
 
+    // No driver is reloaded for nothing.
+    if change.is_replug { expect @dead.has(change.device) }
+    _ = @dead.swap_remove(change.device)
     apply(edit @attached, change.action, change.device)
   }
 
+  // The manager is left with no dead handle, except while a device is held.
+  if @model.settings.report_replugs { expect Set.of(held).has_all(@dead) }
   expect @attached.difference(Set.of(held)) == @raw.difference(Set.of(held))
 }
 
@@ -211,6 +236,7 @@ fn Run.step(edit self, step: Step) {
       // An attach that's still waiting will bring the device back.
       is_coming = @model.waiting().any(event => event.device == device and event.action is :attach)
       apply(edit @attached, :detach, device)
+      _ = @dead.swap_remove(device)
       if not is_coming { apply(edit @raw, :detach, device) }
     }
   }
@@ -268,6 +294,7 @@ test "long runs with few plain closes agree with the model" {
     window: rng.below(6) - 1,
     settle_time: 1 + rng.below(12),
     longest_hold: rng.below(14) - 1,
+    report_replugs: each(false, true),
   }
 
   steps = List.filled_by(200, _ => {

@@ -25,9 +25,12 @@ fn apply(edit attached: Set<Device>, action: Action, device: Device) {
 
 type Model {
   capacity: SmallCapacity,
+  report_replugs: Bool,
   at_start: Set<Device>,
   attached: Set<Device>,
   seen: List<Device> = [],
+  // The devices that have been attached without a break since the last close.
+  unbroken: Set<Device>,
 }
 
 fn Model.record(edit self, action: Action, device: Device) -> Refusal? {
@@ -35,16 +38,21 @@ fn Model.record(edit self, action: Action, device: Device) -> Refusal? {
   if @seen.size == @capacity and not @seen.has(device) { return :overflow }
   @seen.push_unique(device)
   apply(edit @attached, action, device)
+  @unbroken = @unbroken.intersection(@attached)
   none
 }
 
 fn Model.close(edit self) -> List<Change> {
   went = @seen.filter(device => @at_start.has(device) and not @attached.has(device))
-  came = @seen.filter(device => @attached.has(device) and not @at_start.has(device))
+  stayed = if @report_replugs { @unbroken } else { @at_start }
+  came = @seen.filter(device => @attached.has(device) and not stayed.has(device))
+  changes = went.map(device => Change { action: :detach, device })
+    + came.map(device => Change { action: :attach, device, is_replug: @at_start.has(device) })
+
   @at_start = @attached
+  @unbroken = @attached
   @seen.clear()
-  went.map(device => Change { action: :detach, device })
-    + came.map(device => Change { action: :attach, device })
+  changes
 }
 
 fn refusal_of(edit coalescer: Coalescer, action: Action, device: Device) -> Refusal? {
@@ -53,9 +61,16 @@ fn refusal_of(edit coalescer: Coalescer, action: Action, device: Device) -> Refu
   none
 }
 
-fn compare(key: [u8; 32], capacity: SmallCapacity, start: Set<Device>, steps: [Step]) {
-  var coalescer = Coalescer.new(key, Options { capacity, max_serial_size })
-  var model = Model { capacity, at_start: start, attached: start }, managed = copy start
+fn compare(
+  key: [u8; 32],
+  capacity: SmallCapacity,
+  report_replugs: Bool,
+  start: Set<Device>,
+  steps: [Step],
+) {
+  var coalescer = Coalescer.new(key, Options { capacity, max_serial_size, report_replugs })
+  var model = Model { capacity, report_replugs, at_start: start, attached: start, unbroken: start }
+  var managed = copy start
   for step in steps + [Step.close] {
     match step {
       :event(action, serial, port) => {
@@ -83,7 +98,8 @@ test "any run agrees with the model" (
   start: List<(Serial, Port)>,
   steps: List<Step>,
 ) {
-  compare(key, capacity, Set.of(start.map(((serial, port)) => device_of(serial, port))), steps)
+  attached = Set.of(start.map(((serial, port)) => device_of(serial, port)))
+  for report_replugs in [false, true] { compare(key, capacity, report_replugs, attached, steps) }
 }
 
 test "every run of five steps on two devices agrees with the model" {
@@ -95,10 +111,10 @@ test "every run of five steps on two devices agrees with the model" {
     :close,
   ]
 
-  capacity = each(1, 2)
+  (capacity, report_replugs) = (each(1, 2), each(false, true))
   start = Set.of([device_of(1, 0), device_of(2, 0)][..each(0..3)])
   for run in 0..choices.size.pow(5) {
     steps = List.filled_by(5, i => choices[run / choices.size.pow(i) % choices.size])
-    compare([0; 32], capacity, start, steps)
+    compare([0; 32], capacity, report_replugs, start, steps)
   }
 }

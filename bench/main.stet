@@ -1,7 +1,7 @@
 // Times whole windows, from a hub's burst up to a million devices, and checks each one's changes.
 
 import clock { random_key }
-import hotplug { Action, Capacity, Coalescer, Device, Options }
+import hotplug { Action, Capacity, Change, Coalescer, Device, Options }
 
 data Load { devices: Capacity, serial_size: u16, windows: Int }
 
@@ -90,6 +90,35 @@ fn measure_holding(load: Load) {
   Console.print("  {per_event} ns to record an event, {per_device} ns a device for a timed close")
 }
 
+// The manager has every device, and they all reset. With a settle time, they're held through the
+// timed close, and the plain close has their replugs.
+fn measure_replugs(load: Load, settle_time: Duration) {
+  devices = devices_of(load, ports: 128)
+  expected = devices.map(device => Change { action: :attach, device, is_replug: true })
+  options = Options {
+    capacity: load.devices,
+    max_serial_size: load.serial_size,
+    settle_time,
+    report_replugs: true,
+  }
+
+  var coalescer = Coalescer.new(random_key(), options), recording = 0s
+  for _ in 0..load.windows {
+    start = Clock.monotonic()
+    for action in [Action.detach, :attach] {
+      for device in devices { coalescer.record(action, device.serial, device.port, start) }
+    }
+
+    recording += Clock.monotonic() - start
+    timed = coalescer.close_at(start + 100ms, _ => true)
+    if timed + coalescer.close(_ => true) != expected { panic("the wrong devices were replugged") }
+  }
+
+  per_event = recording.micros() * 1000 / (load.windows * load.devices * 2)
+  Console.print("{load.devices} devices, {load.serial_size}-byte serial numbers, with replugs:")
+  Console.print("  {per_event} ns to record an event, with a settle time of {settle_time}")
+}
+
 // A table that's sized for the worst burst spends most of its life on windows with one device.
 fn measure_quiet(capacity: Capacity, windows: Int) {
   var coalescer = Coalescer.new(random_key(), Options { capacity, max_serial_size: 16 })
@@ -128,4 +157,9 @@ fn main() {
   measure_holding(Load { devices: 1024, serial_size: 65_535, windows: 1 })
   measure_holding(Load { devices: 1_000_000, serial_size: 16, windows: 1 })
   measure_quiet_holding(1_000_000, 5_000_000)
+  for settle_time in [0s, 500ms] {
+    measure_replugs(Load { devices: 127, serial_size: 16, windows: 5000 }, settle_time)
+    measure_replugs(Load { devices: 1024, serial_size: 65_535, windows: 1 }, settle_time)
+    measure_replugs(Load { devices: 1_000_000, serial_size: 16, windows: 1 }, settle_time)
+  }
 }

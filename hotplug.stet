@@ -168,6 +168,19 @@ pub fn Coalescer.record(edit self, action: Action, serial: [u8], port: u64, now:
       or @last_action(other.serial, other.port) == (old self).last_action(other.serial, other.port)
   }
 
+  // Only a detach can lead to a replug, and no later event wipes it out.
+  claim if succeeds {
+    @has_detached(serial, port)
+      == ((old self).has_detached(serial, port)
+        or (@options().report_replugs and action is :detach))
+  }
+
+  claim every other: Device {
+    (other.serial == serial and other.port == port)
+      or @has_detached(other.serial, other.port)
+        == (old self).has_detached(other.serial, other.port)
+  }
+
   // A new device joins the end of the line, and no other loses its place.
   claim if succeeds {
     @position(serial, port)
@@ -247,9 +260,7 @@ pub fn Coalescer.held_devices(self) -> List<Device> {
 pub fn Coalescer.close(edit self, was_attached: fn(Device) -> Bool) -> List<Change> {
   // A change is reported exactly when it's a device's last event, and is news to the manager.
   claim every change: Change {
-    result.has(change)
-      == ((old self).last_action(change.device.serial, change.device.port) == some(change.action)
-        and was_attached(change.device) == (change.action is :detach))
+    result.has(change) == (old self).is_news(change, was_attached(change.device))
   }
 
   claim result.all_distinct(change => change.device)
@@ -262,9 +273,7 @@ pub fn Coalescer.close(edit self, was_attached: fn(Device) -> Bool) -> List<Chan
     invariant attaches.all(change => change.action is :attach) and @are_in_order(attaches)
     invariant every change: Change {
       (detaches.has(change) or attaches.has(change))
-        == (@is_before(change.device, place)
-          and @last_action(change.device.serial, change.device.port) == some(change.action)
-          and was_attached(change.device) == (change.action is :detach))
+        == (@is_before(change.device, place) and @is_news(change, was_attached(change.device)))
     }
 
     change = @news_at(place, was_attached) else continue
@@ -301,9 +310,7 @@ pub fn Coalescer.close_at(
   // Every other device is reported just as `close` would report it.
   claim every change: Change {
     result.has(change)
-      == (not @is_held(change.device)
-        and (old self).last_action(change.device.serial, change.device.port) == some(change.action)
-        and was_attached(change.device) == (change.action is :detach))
+      == (not @is_held(change.device) and (old self).is_news(change, was_attached(change.device)))
   }
 
   claim result.all_distinct(change => change.device)
@@ -318,6 +325,12 @@ pub fn Coalescer.close_at(
     } else {
       @last_action(device.serial, device.port) is none
     }
+  }
+
+  // A held device's detach is kept for its release. Any other has been dealt with.
+  claim every device: Device {
+    @has_detached(device.serial, device.port)
+      == (@is_held(device) and (old self).has_detached(device.serial, device.port))
   }
 
   claim every a: Device {
@@ -346,6 +359,11 @@ pub fn Coalescer.close_at(
   attaches = @news(:attach, now, Set(), was_attached)
   taken_ports = Set.of(attaches.map(change => change.device.port))
   detaches = @news(:detach, now, taken_ports, was_attached)
+  prove every change in attaches { change.action is :attach }
+  prove every change in detaches { change.action is :detach }
+  prove every port: u64 {
+    taken_ports.has(port) == attaches.any(change => change.device.port == port)
+  }
 
   @start_again(@still_remembered(now, taken_ports), now)
   changes = detaches + attaches
@@ -376,8 +394,7 @@ fn Coalescer.news(
     result.has(change)
       == (change.action == action
         and not @stays_held(change.device, now, taken_ports)
-        and @last_action(change.device.serial, change.device.port) == some(action)
-        and was_attached(change.device) == (action is :detach))
+        and @is_news(change, was_attached(change.device)))
   }
 
   claim @are_in_order(result)
@@ -390,8 +407,7 @@ fn Coalescer.news(
         == (@is_before(change.device, place)
           and change.action == action
           and not @stays_held(change.device, now, taken_ports)
-          and @last_action(change.device.serial, change.device.port) == some(action)
-          and was_attached(change.device) == (action is :detach))
+          and @is_news(change, was_attached(change.device)))
     }
 
     if not @is_ready_at(place, action, now, taken_ports) { continue }
@@ -463,7 +479,7 @@ fn Coalescer.still_remembered(self, now: MonotonicTime, taken_ports: Set<u64>) -
     if now - timing.latest >= @settle_time { continue }
     if not @keeps_hold(index, now, taken_ports) { timing.held_since = none }
     is_attached = @devices.is_attached_at(index)
-    has_detached = timing.held_since is not none and @has_detached_at(index)
+    has_detached = timing.held_since is not none and @has_detached_at(place)
     kept.push(Remembered { device: @device_at(index), is_attached, has_detached, timing })
   }
 
@@ -480,6 +496,8 @@ fn Coalescer.start_again(edit self, kept: [Remembered], now: MonotonicTime) {
   claim every one in kept {
     @remembered_action(one.device.serial, one.device.port) == some(action_for(one.is_attached))
       and @timing(one.device.serial, one.device.port) == some(one.timing)
+      and @has_detached(one.device.serial, one.device.port)
+        == (@report_replugs and one.has_detached)
       and (@position(one.device.serial, one.device.port) is none) == (one.timing.held_since is none)
   }
 
@@ -515,6 +533,11 @@ fn Coalescer.start_again(edit self, kept: [Remembered], now: MonotonicTime) {
     invariant every i in 0..done {
       @timings[i] == kept[i].timing
         and (@line.position(i) is none) == (kept[i].timing.held_since is none)
+    }
+
+    invariant if @report_replugs {
+      @detached.size == @devices.capacity()
+        and every i in 0..done { @detached[i] == kept[i].has_detached }
     }
 
     invariant every j in 0..done {
@@ -569,22 +592,24 @@ fn Coalescer.index_at(self, place: Size) -> Size {
 fn Coalescer.news_at(self, place: Size, was_attached: fn(Device) -> Bool) -> Change? {
   require place < @waiting_count()
 
-  index = @index_at(place)
-  device = @device_at(index)
-  is_attached = @devices.is_attached_at(index)
-  if is_attached != was_attached(device) {
-    Change { action: action_for(is_attached), device }
-  } else if is_attached and @has_detached_at(index) {
-    Change { action: :attach, device, is_replug: true }
-  } else {
-    none
-  }
+  change = @change_at(place)
+  is_attached = change.action is :attach
+  if is_attached != was_attached(change.device) { return change }
+  if is_attached and @has_detached_at(place) { Change { ..change, is_replug: true } } else { none }
 }
 
-fn Coalescer.has_detached_at(self, index: Size) -> Bool {
-  require index < @devices.size
+// The latest event of a device that's waiting.
+fn Coalescer.change_at(self, place: Size) -> Change {
+  require place < @waiting_count()
 
-  @report_replugs and @detached[index]
+  index = @index_at(place)
+  Change { action: action_for(@devices.is_attached_at(index)), device: @device_at(index) }
+}
+
+fn Coalescer.has_detached_at(self, place: Size) -> Bool {
+  require place < @waiting_count()
+
+  @report_replugs and @detached[@index_at(place)]
 }
 
 fn Coalescer.device_at(self, index: Size) -> Device {
@@ -607,6 +632,22 @@ pub spec fn Coalescer.remembered_action(self, serial: [u8], port: u64) -> Action
 // A device's latest event if it's waiting, which is to say that no close has dealt with that event.
 pub spec fn Coalescer.last_action(self, serial: [u8], port: u64) -> Action? {
   if @position(serial, port) is none { none } else { @remembered_action(serial, port) }
+}
+
+// Whether replugs are reported, and a device has a detach that no close has dealt with.
+pub spec fn Coalescer.has_detached(self, serial: [u8], port: u64) -> Bool {
+  @report_replugs and @devices.index_of(serial, port) is some(index) and @detached[index]
+}
+
+// Whether a change is the latest event of a device that's waiting, and tells the manager something.
+pub spec fn Coalescer.is_news(self, change: Change, was_attached: Bool) -> Bool {
+  (serial, port) = (change.device.serial, change.device.port)
+  @last_action(serial, port) == some(change.action)
+    and if change.is_replug {
+      change.action is :attach and was_attached and @has_detached(serial, port)
+    } else {
+      was_attached == (change.action is :detach)
+    }
 }
 
 // How many devices have been waiting longer than this one, or none if it isn't waiting.
@@ -734,7 +775,8 @@ spec fn Coalescer.is_kept_as(
     and @remembered_action(serial, port) == some(action_for(one.is_attached))
     and @latest_time(serial, port) == some(one.timing.latest)
     and one.timing.held_since
-      == if @stays_held(one.device, now, taken_ports) { @held_since(serial, port) } else { none }
+      == (if @stays_held(one.device, now, taken_ports) { @held_since(serial, port) } else { none })
+    and one.has_detached == (one.timing.held_since is not none and @has_detached(serial, port))
 }
 
 // How many different devices are waiting.

@@ -104,10 +104,30 @@ pub fn coalesce_window(
     }
   }
 
+  // A replug is reported exactly when it was asked for, and a device that the manager has detached
+  // and ended up attached.
+  claim if succeeds {
+    every i, event in events {
+      if is_last_for_device(events, i, events.size) {
+        result.has(Change { action: :attach, device: event.device, is_replug: true })
+          == (options.report_replugs
+            and previous.has(event.device)
+            and has_detach(events, event.device, events.size)
+            and event.action is :attach)
+      }
+    }
+  }
+
   // No device is mentioned twice, and the manager is never told what it already knows.
   claim if succeeds { result.all_distinct(change => change.device) }
   claim if succeeds {
-    every change in result { previous.has(change.device) == (change.action is :detach) }
+    every change in result {
+      if change.is_replug {
+        options.report_replugs and change.action is :attach and previous.has(change.device)
+      } else {
+        previous.has(change.device) == (change.action is :detach)
+      }
+    }
   }
 
   // By the time that the manager hears of an arrival, it has heard of every device that really
@@ -154,6 +174,11 @@ pub fn coalesce_window(
       every b: Device {
         if coalescer.was_seen_before(a, b) { first_event(events, a) < first_event(events, b) }
       }
+    }
+
+    invariant every device: Device {
+      coalescer.has_detached(device.serial, device.port)
+        == (options.report_replugs and has_detach(events, device, done))
     }
 
     invariant every i in 0..done {
@@ -387,6 +412,10 @@ inline fn record_or_make_room(edit coalescer: Coalescer, edit attached: Set<Devi
 
 fn apply(edit attached: Set<Device>, changes: [Change]) {
   proved require changes.all_distinct(change => change.device)
+  proved require every change in changes {
+    if change.is_replug { change.action is :attach and attached.has(change.device) }
+  }
+
   claim every device: Device {
     attached.has(device)
       == (changes.has(Change { action: :attach, device })
@@ -449,6 +478,12 @@ spec fn is_last_for_device(events: [Event], index: Int, end: Int) -> Bool {
   require 0 <= index < end <= events.size
 
   every later in index + 1..end { events[later].device != events[index].device }
+}
+
+spec fn has_detach(events: [Event], device: Device, end: Int) -> Bool {
+  require 0 <= end <= events.size
+
+  any i in 0..end { events[i].device == device and events[i].action is :detach }
 }
 
 spec fn first_that_fits(events: [Event], max_serial_size: Int) -> Int? {

@@ -40,10 +40,13 @@ fn on_deadline(edit coalescer: Coalescer, busy_ports: [u64]) -> List<Change> {
   claim result.all_distinct(change => change.device)
   claim every change: Change {
     last = (old coalescer).last_action(change.device.serial, change.device.port)
-    result.has(change)
-      == (last == some(change.action)
-        and busy_ports.has(change.device.port) == (change.action is :detach))
+    change.is_replug
+      or result.has(change)
+        == (last == some(change.action)
+          and busy_ports.has(change.device.port) == (change.action is :detach))
   }
+
+  claim (old coalescer).options().report_replugs or result.all(change => not change.is_replug)
 
   coalescer.close(device => busy_ports.has(device.port))
 }

@@ -230,6 +230,9 @@ pub fn timed_changes(
   attached: Set<Device>,
   now: MonotonicTime,
 ) -> List<Change> {
+  // No change is marked unless replugs were asked for.
+  claim coalescer.options().report_replugs or result.all(change => not change.is_replug)
+
   // A device that stays held isn't mentioned.
   claim every change in result { not coalescer.is_held(change.device) }
 
@@ -342,6 +345,96 @@ pub fn run_on_time(
   attached
 }
 
+pub type Step = event(Event) | timed_close(MonotonicTime) | close
+
+pub data Drivers {
+  attached: Set<Device>,
+  // The devices that have detached while the manager had them, with no detach or replug since.
+  dead: Set<Device> = Set(),
+  // Whether a replug has ever come for a device whose handle wasn't dead.
+  has_reloaded_for_nothing: Bool = false,
+}
+
+// Replugs leave no handle dead, and reload no driver for nothing. This runs any events and closes,
+// in any order and at any times. Events that are refused count for nothing.
+pub fn run_with_drivers(
+  edit coalescer: Coalescer,
+  previous: Set<Device>,
+  steps: [Step],
+) -> Drivers {
+  proved require coalescer.is_empty() and coalescer.options().report_replugs
+
+  // A replug revives the handle, so the next one needs another detach.
+  claim not result.has_reloaded_for_nothing
+
+  // After a close, a handle is only dead if its device is still held. After a plain one, none is.
+  claim every device: Device {
+    if result.dead.has(device) and steps.last() is some(last) {
+      last is :event(_) or (last is :timed_close(_) and coalescer.is_held(device))
+    }
+  }
+
+  var drivers = Drivers { attached: previous }
+  for done, step in steps {
+    invariant coalescer.options().report_replugs and is_tracked(coalescer, drivers)
+    invariant every device: Device {
+      if drivers.dead.has(device) and done > 0 {
+        steps[done - 1] is :event(_)
+          or (steps[done - 1] is :timed_close(_) and coalescer.is_held(device))
+      }
+    }
+
+    match step {
+      :event(Event { action, device, time }) => {
+        coalescer.record(action, device.serial, device.port, time) catch _ { continue }
+        if action is :detach and drivers.attached.has(device) { drivers.dead.add(device) }
+      }
+      :timed_close(now) => {
+        changes = coalescer.close_at(now, device => drivers.attached.has(device))
+        drivers.hear(changes)
+      }
+      :close => {
+        changes = coalescer.close(device => drivers.attached.has(device))
+        drivers.hear(changes)
+      }
+    }
+  }
+
+  drivers
+}
+
+fn Drivers.hear(edit self, changes: [Change]) {
+  proved require changes.all_distinct(change => change.device)
+  proved require every change in changes {
+    if change.is_replug { change.action is :attach and @attached.has(change.device) }
+  }
+
+  claim @has_reloaded_for_nothing
+    == (old @has_reloaded_for_nothing
+      or changes.any(change => change.is_replug and not (old @dead).has(change.device)))
+  claim every device: Device {
+    @dead.has(device) == ((old @dead).has(device) and not ends_handle(changes, device))
+  }
+
+  claim every device: Device {
+    @attached.has(device)
+      == (changes.has(Change { action: :attach, device })
+        or ((old @attached).has(device) and not changes.has(Change { action: :detach, device })))
+  }
+
+  if changes.any(change => change.is_replug and not @dead.has(change.device)) {
+    @has_reloaded_for_nothing = true
+  }
+
+  @dead.retain(device => not ends_handle(changes, device))
+  apply(edit @attached, changes)
+}
+
+fn ends_handle(changes: [Change], device: Device) -> Bool {
+  changes.has(Change { action: :detach, device })
+    or changes.has(Change { action: :attach, device, is_replug: true })
+}
+
 // Makes a timed close at each deadline up to `end`, or at once if a deadline has passed already.
 fn wait_until(
   edit coalescer: Coalescer,
@@ -441,6 +534,17 @@ fn apply(edit attached: Set<Device>, changes: [Change]) {
 spec fn will_be_attached(coalescer: Coalescer, attached: Set<Device>, device: Device) -> Bool {
   action = coalescer.last_action(device.serial, device.port) else return attached.has(device)
   action is :attach
+}
+
+// The dead handles are just those of the devices that are waiting with a detach.
+spec fn is_tracked(coalescer: Coalescer, drivers: Drivers) -> Bool {
+  not drivers.has_reloaded_for_nothing and every device: Device {
+    drivers.dead.has(device)
+        == (drivers.attached.has(device) and coalescer.has_detached(device.serial, device.port))
+      and if drivers.dead.has(device) {
+        coalescer.last_action(device.serial, device.port) is not none
+      }
+  }
 }
 
 // Nothing that was waiting is lost, and no other device is touched.

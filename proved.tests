@@ -79,3 +79,18 @@ test "an event just before a close can stretch a hold to nearly two windows over
   var coalescer = Coalescer.new([0; 32], Options { settle_time: 1s, longest_hold: 300ms })
   expect run_on_time(edit coalescer, Set(), events, at(ms)).has_all(devices(["pen"])) == (ms == 498)
 }
+
+test "a reset leaves a handle dead until the close that releases its device" {
+  last = each(Step.timed_close(at(529)), :timed_close(at(530)), :close)
+  dead = if last == :timed_close(at(529)) { devices(["pen"]) } else { devices([]) }
+  var coalescer = Coalescer.new([0; 32], Options { settle_time: 500ms, report_replugs: true })
+  steps: List<Step> = [
+    :event(event(:detach, "pen", 0)),
+    :event(event(:attach, "pen", 30)),
+    :timed_close(at(100)),
+    last,
+  ]
+
+  expect run_with_drivers(edit coalescer, devices(["pen"]), steps)
+    == Drivers { attached: devices(["pen"]), dead }
+}

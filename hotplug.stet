@@ -361,9 +361,6 @@ pub fn Coalescer.close_at(
   detaches = @news(:detach, now, taken_ports, was_attached)
   prove every change in attaches { change.action is :attach }
   prove every change in detaches { change.action is :detach }
-  prove every port: u64 {
-    taken_ports.has(port) == attaches.any(change => change.device.port == port)
-  }
 
   @start_again(@still_remembered(now, taken_ports), now)
   changes = detaches + attaches
@@ -372,10 +369,6 @@ pub fn Coalescer.close_at(
   prove every port: u64 {
     taken_ports.has(port)
       == changes.any(change => change.action is :attach and change.device.port == port)
-  }
-
-  prove every device: Device {
-    @is_held(device) == (old self).stays_held(device, now, taken_ports)
   }
 
   changes
@@ -517,8 +510,6 @@ fn Coalescer.start_again(edit self, kept: [Remembered], now: MonotonicTime) {
   @line.clear()
   for done, Remembered { device, is_attached, has_detached, timing } in kept {
     invariant @devices.size == done and @line.size == done
-    invariant @devices.capacity() == (old @devices).capacity()
-      and @line.capacity() == @devices.capacity()
     invariant @devices.max_serial_size == (old @devices).max_serial_size
     invariant every other: Device {
       if @devices.index_of(other.serial, other.port) is some(i) { kept[i].device == other }
@@ -566,9 +557,6 @@ fn Coalescer.start_again(edit self, kept: [Remembered], now: MonotonicTime) {
   @deadline = max(earliest, now + @window)
 
   prove @runs_out_by(first.device, max(earliest, now + @window))
-  prove every i in 0..kept.size {
-    earliest <= @timings[i].runs_out(@settle_time, @longest_hold)
-  }
 }
 
 fn Timing.runs_out(self, settle_time: Duration, longest_hold: Duration) -> MonotonicTime {

@@ -4,6 +4,10 @@
 - Should a replug wait while its device is held? It's taken to, since rule 12 says so, though the
   ticket has the next close report it. With holding on, a quick reset is a flap, so its driver keeps
   the dead handle until the release.
+- May the mark be a field of `Change`? It's taken that it may, though existing callers are to change
+  nothing. Those that read, build or compare changes don't. But a pattern that lists every field of
+  a `Change` or of `Options` needs a `..`, printing either whole shows the new field, and a caller's
+  own claim about every `Change` has to allow for marked ones, as test/importer.sh does.
 
 ## Rules that must always hold
 1. After any close, the manager agrees with the raw events on every device that isn't held.
@@ -53,7 +57,7 @@
   remembered device's settle time or longest hold runs out, but no sooner than one window after the
   close. With no device remembered, there's none.
 - Replugs are off by default. With them on, either close reports one for a device that the manager
-  has, if its latest event is an attach and it has a detach that no close has dealt with. So a detach
-  counts for as long as its device is held, and not while the device is only remembered.
+  has, if its latest event is an attach and it has a detach that no close has dealt with. So a
+  detach counts for as long as its device is held, and not while the device is only remembered.
 - A replug is an attach with a mark, and no other change is marked. It takes its place among the
   attaches, and releases a held detach on its port.

@@ -2,7 +2,8 @@
 Plugging in a hub or jiggling a cable can send a device manager hundreds of attach and detach events
 in a second. This package gathers them for one short window, and hands over only the net changes, so
 the manager sees each device come or go once. A device is a serial number and a port together.
-It can also hold back a device that flaps for longer than a window, until that device settles.
+It can also hold back a device that flaps for longer than a window, until that device settles,
+and tell you when one was replugged.
 
 Add it to your program with `stet add PATH/TO/THIS/FOLDER devices/hotplug`. Then write
 `may reveal`, indented, below its entry in your package.stet, which lets it hash with your secret key.
@@ -50,11 +51,13 @@ go on. demo/main.stet is a manager that does both. It plays a made-up burst, so 
 | `max_serial_size` | 378 | The longest serial number, in bytes. The default fits any USB string, as UTF-8 |
 | `settle_time` | 0s | How long a flapping device has to be quiet to be released. Zero or less turns holding off |
 | `longest_hold` | 5s | How long after the flap that began its hold a device is released anyway |
+| `report_replugs` | false | Whether to report a device of yours that detaches and then attaches again |
 
-The table takes about `capacity * (max_serial_size + 48)` bytes, and holding adds at most 32 for
-each device. In bench/main.stet, recording an event with a 16-byte serial number took 30 to 40 ns
-among 127 devices, and 150 to 210 ns among a million, with holding off or on. To build that or the
-demo, run `stet build bench/main.stet -o tmp/bench` or `stet build demo/main.stet -o tmp/demo`.
+The table takes about `capacity * (max_serial_size + 48)` bytes. For each device, holding adds at
+most 32, and replugs add one. In bench/main.stet, recording an event with a 16-byte serial number
+took 20 to 40 ns among 127 devices, and 100 to 210 ns among a million, with holding and replugs off
+or on. To build that or the demo, run `stet build bench/main.stet -o tmp/bench` or
+`stet build demo/main.stet -o tmp/demo`.
 
 ## Holding back a loose cable
 A device *flaps* when an event reverses its previous one, less than `settle_time` after it. It's
@@ -129,11 +132,44 @@ fn apply(edit attached: Set<Device>, changes: [Change]) {
 }
 ```
 
+## Reloading a driver after a reset
+A device that resets drops off the bus and comes back, which leaves its driver with a dead handle.
+With `report_replugs` on, either close reports that as a *replug*: an attach whose `is_replug` is
+true. You get one when you have the device, its latest event is an attach, and it has a detach that
+no close has dealt with. However often it bounced, that's one replug. In the order of changes, and
+in releasing a held detach on its port, it counts as an attach.
+
+```stet
+import clock
+import devices/hotplug { Coalescer, Device, Options }
+
+fn main() {
+  var coalescer = Coalescer.new(clock.random_key(), Options { report_replugs: true })
+  attached = Set.of([Device { serial: "pen".bytes, port: 1 }])
+
+  coalescer.record(:detach, "pen", 1, Clock.monotonic())
+  coalescer.record(:attach, "pen", 1, Clock.monotonic())
+
+  for change in coalescer.close(device => attached.has(device)) {
+    task = match change.action {
+      :attach if change.is_replug => "reload"
+      :attach => "load"
+      :detach => "unload"
+    }
+
+    Console.print("{task} the driver on port {change.device.port}")
+  }
+}
+```
+
 ## Limits
 - **An attach and then a detach don't always cancel.** If you already had the device, the detach is
   reported, or you'd keep a device that's gone.
-- **A replug within one window isn't mentioned,** though the device may have lost power and state.
-  Nor is a swap, on one port, of two devices whose serial numbers are the same or both empty.
+- **By default, a replug within one window isn't mentioned,** though the device may have lost power
+  and state. Nor is a swap, on one port, of two devices whose serial numbers are the same or both
+  empty. With `report_replugs` on, both are reported as replugs.
+- **A replug needs its detach.** If the bus loses that, or it's refused and you don't record it
+  again, the attach looks like a repeat, and is silent.
 - **A device can be reported before its hub.** The package doesn't know which device is behind which
   hub. It promises only that detaches come before attaches, each in the order of its device's
   earliest event that no close has dealt with. A close deals with all that it doesn't leave held.
@@ -151,7 +187,9 @@ With holding on, there are these too.
   first event already, so a slow flap can give two changes.
 - **You're out of date on a held device.** You may keep a driver for one that has gone. A sound
   device that's unplugged and replugged within `settle_time` is held too, and if it ends as you last
-  heard, you never hear of it.
+  heard, you never hear of it, unless `report_replugs` is on.
+- **A held device's replug waits for its release.** A quick reset is a flap, so its driver keeps the
+  dead handle until the device settles or `longest_hold` runs out.
 - **A hold can outlast `longest_hold` by two windows,** and by more if you close late, or give times
   that run backwards. Such a time counts as a negative gap, so it makes a reversal a flap, and
   brings no release nearer.
@@ -177,7 +215,8 @@ cover the timed close.
 - A device that wasn't attached, and whose last event in a window is a detach, isn't mentioned. One
   that really came or went is.
 - A window mentions a device at most once, only if it had an event, and never tells the manager what
-  it already knows.
+  it already knows. It reports a replug exactly when `report_replugs` is on, the manager has the
+  device, and the device has a detach in the window and ends it attached. No other change is marked.
 - All of a window's detaches come before all of its attaches. So a manager that applies the changes
   in order has heard of every device that went in that window before it hears of one that came.
 - Among the detaches, and among the attaches, changes come in the order that their devices were
@@ -192,6 +231,11 @@ cover the timed close.
 - Before an arrival in a timed close, the manager has heard of every device that went, except those
   that stay held. None of those was on the arrival's port.
 - The deadline after a timed close is later than that close, except at the clock's last moment.
+- With `report_replugs` on, if a device that the manager has detaches, the manager hears a detach or
+  a replug, at the latest from the first close that doesn't leave the device held.
+- With it on, a replug only comes for a device that has detached since the manager got it, and since
+  its last replug. These two hold for any events and closes, at any times, with holding off or on.
+- With it off, a timed close marks no change.
 
 These are claims on the calls themselves.
 - `record` refuses an event exactly when its serial number is too long, or its device is new and the
@@ -202,7 +246,7 @@ These are claims on the calls themselves.
 - `held_devices` lists just the held devices, each once, in the order given above.
 - `close_at` releases exactly the devices that the three rules name. It reports a device once, by
   its latest event, exactly when it isn't left held, has an event that no close has dealt with, and
-  is news. Detaches come first, and each kind is in the order given above.
+  is news or a replug. Detaches come first, and each kind is in the order given above.
 - `close_at` remembers exactly the devices whose settle time hasn't passed, and none with holding
   off. The deadline is then the first moment at which one's settle time or longest hold runs out,
   but no sooner than a window after the close. If none is remembered, there's no deadline.
@@ -237,7 +281,8 @@ These are claims on the calls themselves.
   of small tables only.
 - A program that says `must not panic` and `must terminate` can add the package, and be released.
 - A refusal's message names the option that caused it.
-- The loop above gives one change for a loose cable, and handles both refusals.
+- The loop above gives one change for a loose cable, and handles both refusals. The example of a
+  reset reloads its driver.
 - The demo's manager loses no event whose serial number fits, and logs the others.
 - The benchmark's windows of up to a million devices give the right changes. The figures for time
   and memory above aren't checked.

@@ -251,7 +251,8 @@ pub fn Coalescer.held_devices(self) -> List<Device> {
 }
 
 // Ends the window, and returns its net changes. Detaches come first, so that a port is free before
-// another device arrives on it. Each kind is in the order that its devices were first seen.
+// another device arrives on it. Each kind is in the order that its devices were first seen, and a
+// replug counts as an attach.
 //
 // It releases and forgets every device, so with holding on, it's for an overflow or a shutdown.
 //

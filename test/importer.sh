@@ -1,5 +1,5 @@
 #!/bin/sh
-# Adds the package to a new program, as README.md says to, and releases two managers there under the
+# Adds the package to a new program, as README.md says to, and releases managers there under the
 # strictest `must` lines. An importer proves the package's guards, loops and claims again, and takes
 # less for granted than the package's own `stet prove` does.
 set -e
@@ -14,11 +14,18 @@ cd manager
 stet add "$package" devices/hotplug || [ $? = 3 ]
 echo "  may reveal" >> package.stet
 
-# README.md's first example.
-printf 'must not panic\nmust terminate\n\n' > src/main.stet
-awk '/^```/ { inside = /stet$/ && ++seen == 1; next } inside' "$package/README.md" >> src/main.stet
-stet release
+# Releases the example with this number in README.md.
+release_example() {
+  printf 'must not panic\nmust terminate\n\n' > src/main.stet
+  awk -v n="$1" '/^```/ { inside = /stet$/ && ++seen == n; next } inside' "$package/README.md" \
+    >> src/main.stet
+  stet release
+}
+
+release_example 1
 [ "$(out/main)" = "attach on port 1" ]
+release_example 3
+[ "$(out/main)" = "reload the driver on port 1" ]
 
 # A manager that makes every call, with any options, and claims the package's rules of its own code.
 cat > src/main.stet <<'END'

@@ -205,24 +205,27 @@ With holding on, there are these too.
   `window` of zero, you pay it at every event.
 
 ## What's proved
-These are in proved.stet, for a manager that keeps its devices in a Set, and that handles refusals
-as described above. The first six are about windows that begin with no device remembered, and end
-with the plain close. With holding off, every window begins so, and the claims on `close_at` below
-cover the timed close.
+The first three lists are about a manager, and their claims are in proved.stet. They apply if:
+- The manager starts with any Set of devices, and changes it only by applying each close's changes.
+  One that also finds or drops devices by itself has only the last list, on single calls.
+- It handles refusals as described above.
+- The device's serial number fits `max_serial_size`. A longer one is never reported, even if you
+  have that device and it detaches. It affects no other device.
+
+**With holding off,** whichever close you use:
 - Applying the changes leaves the same devices as applying every raw event in order, however
   deadlines and overflows cut the events into windows. Events may repeat or contradict each other.
-  A device whose serial number is too long stays as it was, and affects no other.
 - A device that wasn't attached, and whose last event in a window is a detach, isn't mentioned. One
   that really came or went is.
-- A window mentions a device at most once, only if it had an event, and never tells the manager what
-  it already knows. It reports a replug exactly when `report_replugs` is on, the manager has the
-  device, and the device has a detach in the window and ends it attached. No other change is marked.
-- All of a window's detaches come before all of its attaches. So a manager that applies the changes
-  in order has heard of every device that went in that window before it hears of one that came.
-- Among the detaches, and among the attaches, changes come in the order that their devices were
-  first seen in the window.
-- `is_due` is true from one window's length after the first event that was accepted, whatever events
-  follow, and until the window is closed. It's false before that, except at the clock's last moment.
+- A window mentions a device at most once, and only if it came, went or was replugged.
+- A window reports a replug exactly when `report_replugs` is on, and a device that the manager has
+  detaches in that window and ends it attached.
+- All of a window's detaches come before all of its attaches. Each kind comes in the order that its
+  devices were first seen in the window.
+- `is_due` turns true one window's length after the first event that was accepted, whatever events
+  follow, and stays true until the window is closed.
+
+**With holding on:**
 - After a timed close, the manager agrees with the raw events on every device that isn't held, and
   a plain close would bring the rest into line. That's so whatever the times of events and closes.
 - If the events' times don't run backwards, and the manager makes a timed close at each deadline, no
@@ -230,23 +233,28 @@ cover the timed close.
 - A timed close doesn't mention a device that it leaves held.
 - Before an arrival in a timed close, the manager has heard of every device that went, except those
   that stay held. None of those was on the arrival's port.
-- The deadline after a timed close is later than that close, except at the clock's last moment.
-- With `report_replugs` on, if a device that the manager has detaches, the manager hears a detach or
-  a replug, at the latest from the first close that doesn't leave the device held.
-- With it on, a replug only comes for a device that has detached since the manager got it, and since
-  its last replug. These two hold for any events and closes, at any times, with holding off or on.
-- With it off, a timed close marks no change.
+- The deadline after a timed close is later than that close, so the manager doesn't spin.
 
-These are claims on the calls themselves.
+**With `report_replugs` on,** and holding off or on:
+- No handle is left dead. If a detach is recorded for a device that the manager has, the manager
+  hears a detach or a replug from the first close that doesn't leave the device held.
+- No driver is reloaded for nothing. A replug only comes for a device that has detached since the
+  manager got it, and since its last replug.
+
+**Of single calls,** however the manager behaves:
 - `record` refuses an event exactly when its serial number is too long, or its device is new and the
   table is at capacity, counting remembered devices. A refusal changes nothing.
 - The first event after a close sets the deadline, and later events don't move it.
 - An event starts a hold exactly when it's a flap and no hold is running. It never ends or restarts
   one, and affects no other device.
-- `held_devices` lists just the held devices, each once, in the order given above.
-- `close_at` releases exactly the devices that the three rules name. It reports a device once, by
-  its latest event, exactly when it isn't left held, has an event that no close has dealt with, and
-  is news or a replug. Detaches come first, and each kind is in the order given above.
+- `close_at` releases exactly the devices that meet one of the three rules under "Holding back a
+  loose cable".
+- A close reports a device's latest event exactly when no earlier close has dealt with that event,
+  the device isn't left held, and it's news to you or a replug. No device is reported twice.
+- With `report_replugs` off, neither close marks a change as a replug.
+- A close lists detaches first. Within each kind, a device's place is that of its earliest event
+  that no close has dealt with. `held_devices` lists just the held devices, each once, in the order
+  of those events.
 - `close_at` remembers exactly the devices whose settle time hasn't passed, and none with holding
   off. The deadline is then the first moment at which one's settle time or longest hold runs out,
   but no sooner than a window after the close. If none is remembered, there's no deadline.
@@ -262,9 +270,12 @@ These are claims on the calls themselves.
 - That nobody can crowd a bucket without the key isn't proved. It rests on SipHash-1-3 and SHA-256,
   and on at least half of your key being random and secret.
 - Your `was_attached` has to say truly whether you have the device. Nothing checks that.
-- What a close returns, and that `record` doesn't use the heap, are checked in this repository, and
-  not again in your program unless you claim them there. test/importer.sh shows how. A JavaScript
-  build never checks the heap.
+- What a close returns is proved for the `was_attached` functions in this repository, such as a
+  lookup in a Set.
+- Your own build doesn't check again what a close returns, or that `record` stays off the heap,
+  unless you claim those there. test/importer.sh shows how. A JavaScript build never checks the
+  heap.
+- A deadline that would be past the clock's last moment falls on that moment, so it comes early.
 - The system may still take time to map a part of the table when `record` first touches it.
 - Nothing closes a window for you. A manager that never asks `is_due` can keep one open forever.
 - The proofs assume the claims of Stet's standard library, including its SipHash and SHA-256.

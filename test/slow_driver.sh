@@ -24,18 +24,24 @@ END
 cat > src/manager.tests <<'END'
 // Times are in milliseconds, and each port has one device.
 
+import random
 import sim
 import system { FakeLog }
 import tasks
 
 data Raw { ms: Int, action: Action, port: Int, serial: Text = "pen" }
 
+// `as_of` is when the bus last answered, which is when the change's close was made.
+data Applied { action: Action, port: Int, as_of: Int }
+
 // Its bus hands over a queued event at once, and closes when there's nothing left to wait for.
 type Machine {
   start: MonotonicTime,
   script: Deque<Raw>,
   change_takes: Int,
-  applied: List<Text> = [],
+  event_takes: Int,
+  answered: Int = 0,
+  applied: List<Applied> = [],
 }
 
 fn Machine.now(self) -> Int { (Clock.monotonic() - @start).ms() }
@@ -45,27 +51,35 @@ Machine is Bus {
     due = @script.first().map(raw => @start + 1ms * raw.ms)
     wake = due else until else return :closed
     _ = tasks.sleep(min(wake, until else wake) - Clock.monotonic())
+    @answered = @now()
     if due is none or Clock.monotonic() < wake { return :quiet }
     raw = @script.pop_front() else return :closed
+    _ = tasks.sleep(1ms * @event_takes)
+    @answered = @now()
     :event(Event { action: raw.action, serial: raw.serial.bytes, port: u64(raw.port) })
   }
 }
 
 Machine is Drivers {
   fn apply(edit self, change: Change) -> Drivers.apply {
-    @applied.push("{change.action} {change.device.port}")
+    port = Int(change.device.port)
+    @applied.push(Applied { action: change.action, port, as_of: @answered })
     _ = tasks.sleep(1ms * @change_takes)
     :done
   }
 }
 
-fn play(change_takes: Int, script: List<Raw>) -> List<Text> {
+fn run(change_takes: Int, script: List<Raw>, event_takes: Int = 0) -> List<Applied> {
   // The scripts have events just as a deadline falls, so only the machine may take time.
   sim.set_max_delay(0ms)
-  var machine = Machine { start: Clock.monotonic(), script: Deque(), change_takes }
+  var machine = Machine { start: Clock.monotonic(), script: Deque(), change_takes, event_takes }
   for raw in script.sorted_by(raw => raw.ms) { machine.script.push_back(raw) }
   with Bus, Drivers = edit machine, Log = FakeLog.new() { manage() }
   machine.applied
+}
+
+fn play(change_takes: Int, script: List<Raw>) -> List<Text> {
+  run(change_takes, script).map(change => "{change.action} {change.port}")
 }
 
 // A device attaches at `first`, and reverses every 30 until `last`.
@@ -102,6 +116,55 @@ test "a device that overflows the table, and goes while it's emptied, isn't ment
 
 test "a held device isn't taken to have settled while its events wait in the queue" {
   expect play(each(0, 600), mouse + jiggle(1, 30, 2040)) == ["attach 2"]
+}
+
+// However long the drivers take, no close reports what the bus had already taken back.
+test "every change is up to date when its close is made, and none is lost" {
+  var rng = random.new(each(0..100)), script = List<Raw>(), ms = 1
+  change_takes = each(0, 1, 50, 100, 120, 600, 6000)
+
+  // A crowd fills the table, so that the next device overflows it.
+  if rng.below(10) == 0 { script = burst(:attach, 5000, 1024, 0, gap: 0) }
+
+  // Most pauses are round, so that events often come just as a deadline falls.
+  ports = 1 + rng.below(6)
+  for _ in 0..rng.below(80) {
+    ms += [0, 0, 10, 10, 30, 50, 100, 500, rng.below(200)][rng.below(9)]
+    script.push(Raw { ms, action: Action.all[rng.below(2)], port: rng.below(ports) })
+  }
+
+  var has = Set<Int>()
+  for Applied { action, port, as_of } in run(change_takes, script) {
+    expect latest_action(script, port, before: as_of) == action
+    expect has.has(port) == (action is :detach)
+    if action is :attach { has.add(port) } else { _ = has.swap_remove(port) }
+  }
+
+  for raw in script {
+    expect has.has(raw.port) == (latest_action(script, raw.port, before: ms + 1) == Action.attach)
+  }
+}
+
+fn latest_action(script: [Raw], port: Int, before: Int) -> Action? {
+  script.last_where(raw => raw.port == port and raw.ms < before)?.action
+}
+
+// The pen is held from 60, and settles at 590. The flood takes three seconds to hand over.
+test "a bus that always has an event puts off no close, even if they're all refused" {
+  serial = each(copy "cam", "x".repeat(379))
+  flood = List.filled(3000, Raw { ms: 95, action: :detach, port: 9, serial })
+  change_takes = each(0, 600)
+  applied = run(change_takes, mouse + jiggle(1, 30, 90) + flood, event_takes: 1)
+  expect applied.map(change => change.port) == [2, 1]
+
+  // The mouse's window opened at 1. The pen may wait one window more than it has to.
+  expect applied[0].as_of == 101
+  expect applied[1].as_of <= max(591, 101 + change_takes) + 101
+}
+
+test "devices that were reported long ago leave room for those that queued up behind them" {
+  comers = burst(:attach, 10, 50, 600, gap: 1) + burst(:detach, 10, 50, 650, gap: 1)
+  expect play(each(0, 1), burst(:attach, 5000, 1000, 0, gap: 0) + comers) == attaches(5000, 1000)
 }
 END
 stet test --thorough src/manager.tests

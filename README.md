@@ -97,12 +97,12 @@ fn manage() {
     }
 
     match answer {
-      :event(event) => coalescer.record(event.action, event.serial, event.port, now) catch refusal {
+      :event(event) => record(edit coalescer, event) catch refusal {
         match refusal {
           :overflow => {
             // Only the plain close is sure to make room.
             release_all(edit coalescer, edit attached)
-            coalescer.record(event.action, event.serial, event.port, now)
+            record(edit coalescer, event)
           }
           :serial_too_long => Log.line("ignored a device on port {event.port}: {refusal}")
         }
@@ -113,6 +113,11 @@ fn manage() {
   }
 
   release_all(edit coalescer, edit attached)
+}
+
+// This reads the clock itself, since a time from before `apply` could open a window that's overdue.
+fn record(edit coalescer: Coalescer, event: Event) {
+  coalescer.record(event.action, event.serial, event.port, Clock.monotonic())
 }
 
 fn release_all(edit coalescer: Coalescer, edit attached: Set<Device>) {

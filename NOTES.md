@@ -31,6 +31,8 @@
 13. With replugs on, the manager is never left with a dead handle. If a device that it has detaches,
     it hears a detach or a replug, from the first close that doesn't leave the device held.
 14. No driver is reloaded for nothing. Each replug has a detach behind it, and no detach gives two.
+15. However long the drivers take, the loop in README.md coalesces the events that queued up while it
+    was busy, as far as the capacity allows. A busy bus can't keep it from closing.
 
 ## Other rules
 - Serial numbers are compared byte for byte, and needn't be text. An empty one is allowed, and then

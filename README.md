@@ -77,23 +77,30 @@ import devices/hotplug { Action, Change, Coalescer, Device, Options }
 
 data Event { action: Action, serial: List<u8>, port: u64 }
 
-// Your source of events. It waits for one, but answers `:quiet` once `until` has come.
+// Your source of events. It hands over a queued one at once, even after `until`. Otherwise it waits
+// for one, and answers `:quiet` once `until` has come.
 port Bus {
   next(until: MonotonicTime?) within forever -> event(Event) | quiet | closed
 }
 
 fn manage() {
-  var coalescer = Coalescer.new(clock.random_key(), Options { settle_time: 500ms })
-  var attached = Set<Device>()
+  options = Options { settle_time: 500ms }
+  var coalescer = Coalescer.new(clock.random_key(), options), attached = Set<Device>()
+  var catch_up_until = MonotonicTime.distant_past()
   loop {
     answer = Bus.next(coalescer.deadline)
     now = Clock.monotonic()
+    is_catching_up = answer is :event(_) and now < catch_up_until
 
     // This comes first, and after every wait, so that a busy bus can't put off a close.
-    if coalescer.is_due(now) {
+    if coalescer.is_due(now) and not is_catching_up {
       changes = coalescer.close_at(now, device => attached.has(device))
       apply(edit attached, changes)
-      for device in coalescer.held_devices() { Log.line("port {device.port} may be loose") }
+      held = coalescer.held_devices()
+      for device in held { Log.line("port {device.port} may be loose") }
+
+      // A held device looks settled while its events are queued, so give the queue one window.
+      if not held.is_empty() { catch_up_until = Clock.monotonic() + options.window }
     }
 
     match answer {
@@ -136,6 +143,17 @@ fn apply(edit attached: Set<Device>, changes: [Change]) {
   }
 }
 ```
+
+Events queue up while you load and unload drivers. If you write your own loop, take care of these.
+- **Read the clock just before each `record`,** including the one after an overflow. A time from
+  before you applied changes opens a window that's overdue already. Each queued event then gets a
+  close of its own, and nothing is coalesced. Don't use the bus's own time stamps either, if you ask
+  `is_due` by the clock.
+- **Ask `is_due` after every wait, before you record the event.** If you only close when the bus is
+  quiet, a busy one can put that off for ever.
+- **If a close leaves devices held, record what's queued before the next one.** Their settle times
+  run on while you're busy, so a cable that's still jiggling would be released as settled. Allow one
+  window for that, counted from when you're free, and no longer.
 
 ## Reloading a driver after a reset
 A device that resets drops off the bus and comes back, which leaves its driver with a dead handle.
@@ -203,8 +221,9 @@ With holding on, there are these too.
 - **An arrival can come before a held departure from another port.** So a device that moves can be
   on two ports for a while, and the devices behind a held hub can be reported without it.
 - **Remembered devices take up room.** Choose a `capacity` for every device that may have an event
-  within `settle_time` and two windows. The `close` after an overflow ends every hold, and forgets
-  every device, as does any other call of it.
+  within `settle_time` and two windows, plus the time that you may spend applying a close's changes.
+  The `close` after an overflow ends every hold, and forgets every device, as does any other call of
+  it.
 - **`close_at` allocates, and takes time for every remembered device,** whether or not it had an
   event. In the benchmark, that was 75 ns each among 128 devices, and 380 ns among a million. With a
   `window` of zero, you pay it at every event.
@@ -297,8 +316,10 @@ The first three lists are about a manager, and their claims are in proved.stet. 
   of small tables only.
 - A program that says `must not panic` and `must terminate` can add the package, and be released.
 - A refusal's message names the option that caused it.
-- The loop above gives one change for a loose cable, and handles both refusals. The example of a
-  reset reloads its driver.
+- The loop above gives one change for a loose cable, and handles both refusals. Behind drivers that
+  take up to six seconds, its changes take account of every event that queued up, and a busy bus
+  puts off a close by no more than the window that it has to catch up.
+- The example of a reset reloads its driver.
 - The demo's manager loses no event whose serial number fits, and logs the others.
 - The benchmark's windows of up to a million devices give the right changes. The figures for time
   and memory above aren't checked.

@@ -65,7 +65,8 @@ fn main() {
   events = bus_events()
   start = Clock.monotonic()
 
-  // A real manager waits for the next event or for coalescer.deadline, whichever is first.
+  // These times are made up, so none passes while changes are applied. A real manager has to wait
+  // for deadlines, and read the clock again after each close, as the loop in README.md does.
   for event in events { manager.handle(edit coalescer, event, start + event.after) }
   manager.catch_up(edit coalescer)
   Console.print("{events.size} raw events left {manager.attached.size} devices attached")

@@ -1,13 +1,7 @@
 # Notes
 
 ## Open questions
-- Should a replug wait while its device is held? It's taken to, since rule 12 says so, though the
-  ticket has the next close report it. With holding on, a quick reset is a flap, so its driver keeps
-  the dead handle until the release.
-- May the mark be a field of `Change`? It's taken that it may, though existing callers are to change
-  nothing. Those that read, build or compare changes don't. But a pattern that lists every field of
-  a `Change` or of `Options` needs a `..`, printing either whole shows the new field, and a caller's
-  own claim about every `Change` has to allow for marked ones, as test/importer.sh does.
+None.
 
 ## Rules that must always hold
 1. After any close, the manager agrees with the raw events on every device that isn't held.

@@ -1,7 +1,7 @@
 // Reporting a device that was replugged. Times are in milliseconds, and "pen@1" is a pen on port 1.
 
 import hotplug { Options }
-import ./manager { Manager, at, attach, detach, flaps, holding }
+import ./manager { Event, Manager, at, attach, detach, flaps, holding }
 
 const replugs = Options { report_replugs: true }
 const held_replugs = Options { ..holding, report_replugs: true }
@@ -37,7 +37,7 @@ test "a close in between gives a detach and a plain attach" {
   expect manager.finish() == ["100: detach pen@1", "250: attach pen@1"]
 }
 
-test "a replug takes its place among the attaches" {
+test "a replug takes its place among the attaches by when it came back" {
   var manager = Manager.new(replugs, has: ["pen@1", "disk@3"])
   manager.play(
     attach("mouse@2", 0)
@@ -47,7 +47,7 @@ test "a replug takes its place among the attaches" {
   )
 
   expect manager.finish()
-    == ["100: detach disk@3", "100: attach mouse@2", "100: replug pen@1", "100: attach cam@4"]
+    == ["100: detach disk@3", "100: attach mouse@2", "100: attach cam@4", "100: replug pen@1"]
 }
 
 test "the plain close after an overflow reports a replug" {
@@ -116,4 +116,69 @@ test "a replug releases the held departure from its port" {
   var manager = Manager.new(held_replugs, has: ["A@1", "B@1"])
   manager.play(flaps("A@1", :detach, [0, 10]) + flaps("B@1", :detach, [450, 460, 470]))
   expect manager.finish() == ["550: detach B@1", "550: replug A@1"]
+}
+
+// The bus removes a hub's devices before the hub, and finds them after it.
+fn hub_reset() -> List<Event> {
+  flaps("pen@11", :detach, [0, 60]) + flaps("hub@1", :detach, [1, 30])
+}
+
+test "after a reset, either close replugs a hub before its devices" {
+  var manager = Manager.new(replugs, has: ["hub@1", "pen@11"])
+  manager.play(hub_reset())
+  label = each("100", "close")
+  if label == "close" { manager.close() }
+  expect manager.finish() == ["{label}: replug hub@1", "{label}: replug pen@11"]
+}
+
+test "detaches keep the order of their devices' earliest events" {
+  var manager = Manager.new(replugs, has: ["hub@1", "pen@11"])
+  manager.play(hub_reset() + detach("hub@1", 70) + detach("pen@11", 71))
+  expect manager.finish() == ["100: detach pen@11", "100: detach hub@1"]
+}
+
+test "only the first attach after a device's latest detach gives it its place" {
+  var manager = Manager.new(replugs, has: ["hub@1", "pen@11"])
+  manager.play(
+    flaps("mouse@12", :attach, [0, 20, 60])
+      + flaps("pen@11", :detach, [5, 10, 21, 50])
+      + flaps("hub@1", :detach, [22, 40])
+      + attach("hub@1", 70)
+  )
+
+  expect manager.finish() == ["100: replug hub@1", "100: replug pen@11", "100: attach mouse@12"]
+}
+
+test "the order of coming back lasts through a hold, and the held devices keep their own" {
+  var manager = Manager.new(held_replugs, has: ["hub@1", "pen@11"])
+  manager.play(detach("pen@11", 0) + flaps("hub@1", :detach, [1, 30]) + attach("pen@11", 30))
+  manager.wait_until(100)
+  expect manager.heard == [] and manager.held() == ["pen@11", "hub@1"]
+  label = each("530", "close")
+  if label == "close" { manager.close() }
+  expect manager.finish() == ["{label}: replug hub@1", "{label}: replug pen@11"]
+}
+
+test "unmarked attaches are in the order of coming back too, but only if the option is on" {
+  report_replugs = each(true, false)
+  var manager = Manager.new(Options { report_replugs })
+  manager.play(flaps("disk@2", :attach, [0, 20, 30]) + attach("cam@3", 10))
+  (first, second) = if report_replugs { ("cam@3", "disk@2") } else { ("disk@2", "cam@3") }
+  expect manager.finish() == ["100: attach {first}", "100: attach {second}"]
+}
+
+test "the order of coming back is that of recording, whatever the times" {
+  var manager = Manager.new(each(replugs, held_replugs), has: ["hub@1", "pen@11"])
+  for name in ["pen@11", "hub@1"] { manager.record(0, :detach, name) }
+  manager.record(60, :attach, "hub@1")
+  manager.record(30, :attach, "pen@11")
+  manager.close()
+  expect manager.heard == ["close: replug hub@1", "close: replug pen@11"]
+}
+
+test "an attach that a close has dealt with gives a remembered device no place" {
+  var manager = Manager.new(held_replugs)
+  manager.turns_down = ["pen@11"]
+  manager.play(attach("pen@11", 0) + attach("hub@1", 200) + attach("pen@11", 210))
+  expect manager.finish() == ["100: attach pen@11", "300: attach hub@1", "300: attach pen@11"]
 }

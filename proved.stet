@@ -146,7 +146,7 @@ pub fn coalesce_window(
   }
 
   // Detaches come before attaches. Each kind comes in the order of its devices' first events, and
-  // each device has one.
+  // each device has one. But with replugs on, attaches come in the order that they last came back.
   claim if succeeds {
     every change in result { first_event(events, change.device) < events.size }
   }
@@ -154,10 +154,14 @@ pub fn coalesce_window(
   claim if succeeds {
     every j, later in result {
       every earlier in result[..j] {
-        if earlier.action == later.action {
-          first_event(events, earlier.device) < first_event(events, later.device)
-        } else {
+        if earlier.action != later.action {
           earlier.action is :detach
+        } else if options.report_replugs and later.action is :attach {
+          last_came_back(events, earlier.device, events.size) is some(first)
+            and last_came_back(events, later.device, events.size) is some(second)
+            and first < second
+        } else {
+          first_event(events, earlier.device) < first_event(events, later.device)
         }
       }
     }
@@ -403,6 +407,63 @@ pub fn run_with_drivers(
   drivers
 }
 
+pub data LastClose {
+  changes: List<Change>,
+  // The step at which the bus last brought each device back, unless a close has dealt with that.
+  came_back: Map<Device, Int>,
+}
+
+// With replugs on, a close never reverses the order in which the bus last brought two devices back.
+// This runs any events and closes, and then one more close, which is a plain one if it has no time.
+pub fn run_and_close(
+  edit coalescer: Coalescer,
+  previous: Set<Device>,
+  steps: [Step],
+  last_close: MonotonicTime?,
+) -> LastClose {
+  proved require coalescer.is_empty() and coalescer.options().report_replugs
+  claim every j, later in result.changes {
+    every earlier in result.changes[..j] {
+      if earlier.action is :attach {
+        result.came_back.get(earlier.device) is some(first)
+          and result.came_back.get(later.device) is some(second)
+          and first < second
+      }
+    }
+  }
+
+  var attached = copy previous, came_back = Map<Device, Int>()
+  for done, step in steps {
+    match step {
+      :event(Event { action, device, time }) => {
+        coalescer.record(action, device.serial, device.port, time) catch _ { continue }
+        match action {
+          :attach => if not came_back.has(device) { came_back[device] = done }
+          :detach => _ = came_back.swap_remove(device)
+        }
+      }
+      :timed_close(now) => {
+        changes = coalescer.close_at(now, device => attached.has(device))
+        apply(edit attached, changes)
+        held = coalescer.held_devices()
+        came_back.retain((device, _) => held.has(device))
+      }
+      :close => {
+        catch_up(edit coalescer, edit attached)
+        came_back.clear()
+      }
+    }
+  }
+
+  changes = if last_close is some(now) {
+    coalescer.close_at(now, device => attached.has(device))
+  } else {
+    coalescer.close(device => attached.has(device))
+  }
+
+  LastClose { changes, came_back }
+}
+
 fn Drivers.hear(edit self, changes: [Change]) {
   proved require changes.all_distinct(change => change.device)
   proved require every change in changes {
@@ -588,6 +649,19 @@ spec fn has_detach(events: [Event], device: Device, end: Int) -> Bool {
   require 0 <= end <= events.size
 
   any i in 0..end { events[i].device == device and events[i].action is :detach }
+}
+
+// The index of a device's first attach after its latest detach, or of its first if it has no
+// detach.
+spec fn last_came_back(events: [Event], device: Device, end: Int) -> Int? {
+  require 0 <= end <= events.size
+  claim if result is some(i) { 0 <= i < end }
+  decreases end
+
+  if end == 0 { return none }
+  before = last_came_back(events, device, end - 1)
+  if events[end - 1].device != device { return before }
+  if events[end - 1].action is :attach { some(before else end - 1) } else { none }
 }
 
 spec fn first_that_fits(events: [Event], max_serial_size: Int) -> Int? {

@@ -94,3 +94,18 @@ test "a reset leaves a handle dead until the close that releases its device" {
   expect run_with_drivers(edit coalescer, devices(["pen"]), steps)
     == Drivers { attached: devices(["pen"]), dead }
 }
+
+test "a hub that came back first is reported first, by either close after a hold" {
+  var coalescer = Coalescer.new([0; 32], Options { settle_time: 500ms, report_replugs: true })
+  steps: List<Step> = [
+    :event(event(:detach, "pen", 0)),
+    :event(event(:detach, "hub", 1)),
+    :event(event(:attach, "hub", 30)),
+    :event(event(:attach, "pen", 60)),
+    :timed_close(at(100)),
+    :event(event(:attach, "hub", 110)),
+  ]
+
+  last = run_and_close(edit coalescer, devices(["hub", "pen"]), steps, each(none, some(at(610))))
+  expect last.changes.map(change => last.came_back.get(change.device)) == [2, 3]
+}

@@ -104,9 +104,21 @@ fn Model.is_replug(self, latest: Event, attached: Set<Device>) -> Bool {
     and fresh.any(event => event.action is :detach)
 }
 
+// Among the events that no close has dealt with, a device's first attach after its latest detach.
+fn Model.came_back(self, device: Device) -> Int? {
+  fresh = @events.filter(event => not event.is_dealt_with)
+  left = fresh.find_last_where(event => event.device == device and event.action is :detach) else -1
+  left + 1 + try fresh[left + 1..].find_where(event => event.device == device)
+}
+
 fn Model.changes(self, action: Action, attached: Set<Device>) -> List<Change> {
-  @waiting()
-    .filter(event => event.action == action and not @holds.has(event.device))
+  var latest = @waiting().filter(event => event.action == action)
+  if @settings.report_replugs and action is :attach {
+    latest.sort_by(event => @came_back(event.device) else panic("it has an attach"))
+  }
+
+  latest
+    .filter(event => not @holds.has(event.device))
     .filter(
       event => attached.has(event.device) != (action is :attach) or @is_replug(event, attached)
     )
@@ -171,6 +183,8 @@ type Run {
   raw: Set<Device>,
   // The manager's devices that have detached since their drivers were loaded.
   dead: Set<Device> = Set(),
+  // The devices that the bus has brought back and no close has let go, with the latest last.
+  brought_back: List<Device> = [],
   now: Int = 0,
   // When each held device first appeared in the coalescer's own list.
   listed_since: Map<Device, Int> = Map(),
@@ -185,6 +199,10 @@ fn apply(edit attached: Set<Device>, action: Action, device: Device) {
 
 fn Run.try_record(edit self, action: Action, device: Device) -> Refusal? {
   @coalescer.record(action, device.serial, device.port, at(@now)) catch refusal { return refusal }
+  if action is :attach and not @raw.has(device) {
+    @brought_back = @brought_back.filter(other => other != device) + [device]
+  }
+
   apply(edit @raw, action, device)
   if action is :detach and @attached.has(device) { @dead.add(device) }
   none
@@ -207,6 +225,14 @@ fn Run.hear(edit self, changes: [Change]) {
     _ = @dead.swap_remove(change.device)
     apply(edit @attached, change.action, change.device)
   }
+
+  // A hub that the bus brought back before its devices is never reported after them.
+  if @model.settings.report_replugs {
+    arrivals = changes.filter(change => change.action is :attach)
+    expect arrivals.filter_map(change => @brought_back.find(change.device)).is_sorted()
+  }
+
+  @brought_back.retain(device => held.has(device))
 
   // The manager is left with no dead handle, except while a device is held.
   if @model.settings.report_replugs { expect Set.of(held).has_all(@dead) }

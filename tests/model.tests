@@ -31,6 +31,8 @@ type Model {
   seen: List<Device> = [],
   // The devices that have been attached without a break since the last close.
   unbroken: Set<Device>,
+  // The devices whose latest event in this window is an attach, in the order that they came back.
+  back: List<Device> = [],
 }
 
 fn Model.record(edit self, action: Action, device: Device) -> Refusal? {
@@ -39,19 +41,22 @@ fn Model.record(edit self, action: Action, device: Device) -> Refusal? {
   @seen.push_unique(device)
   apply(edit @attached, action, device)
   @unbroken = @unbroken.intersection(@attached)
+  if action is :attach { _ = @back.push_unique(device) } else { @back.retain(one => one != device) }
   none
 }
 
 fn Model.close(edit self) -> List<Change> {
   went = @seen.filter(device => @at_start.has(device) and not @attached.has(device))
   stayed = if @report_replugs { @unbroken } else { @at_start }
-  came = @seen.filter(device => @attached.has(device) and not stayed.has(device))
+  order = if @report_replugs { @back } else { @seen }
+  came = order.filter(device => @attached.has(device) and not stayed.has(device))
   changes = went.map(device => Change { action: :detach, device })
     + came.map(device => Change { action: :attach, device, is_replug: @at_start.has(device) })
 
   @at_start = @attached
   @unbroken = @attached
   @seen.clear()
+  @back.clear()
   changes
 }
 

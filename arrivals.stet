@@ -1,0 +1,232 @@
+// Keeps some of a table's entries in the order that they arrived. One can leave from anywhere, and
+// arrive again at the back, in constant time.
+//
+// They're linked in a ring. Numbering the arrivals would be simpler, but a count can run out.
+
+must not panic
+
+// One more than an entry's index. Node 0 stands before the first arrival, and after the last.
+type Node = u32
+
+// An entry that's out of the ring links to itself.
+data Links { previous: Node, next: Node }
+
+// Tickets go up along the ring. Only proofs have them, so they never run out.
+spec data Ticket { number: Int }
+
+pub type Arrivals {
+  links: List<Links>,
+  tickets: ProofOnly<List<Ticket>>,
+  pub readonly size: Size = 0,
+}
+  claim @size < @links.size <= 1 << 32, @tickets.size == @links.size
+  claim is_ring(@links, @size)
+  claim is_in_ticket_order(@links, @tickets, @size)
+
+// Allocates all the memory that arriving and leaving will need.
+pub fn Arrivals.new(capacity: u32) -> Arrivals {
+  claim result.size == 0 and result.capacity() == capacity
+
+  Arrivals {
+    links: List.filled(Int(capacity) + 1, Links { previous: 0, next: 0 }),
+    tickets: proof_only(range_list(0, capacity + 1).map(_ => Ticket { number: 0 })),
+  }
+}
+
+// Adds the table's next entry, which hasn't arrived yet.
+pub fn Arrivals.add(edit self) {
+  require @size < @capacity()
+  claim @size == old @size + 1 and @capacity() == (old self).capacity()
+  claim every index: Int { @ticket(index) == (old self).ticket(index) }
+
+  @size += 1
+  @links[@size] = Links { previous: Node(@size), next: Node(@size) }
+}
+
+// Puts an entry behind the others. One that has arrived already keeps its place.
+pub fn Arrivals.arrive(edit self, index: Size) {
+  require index < @size
+  claim @size == old @size and @capacity() == (old self).capacity()
+  claim @ticket(index) is not none
+  claim every other: Int {
+    if (old self).ticket(other) is some(ticket) {
+      @ticket(other) == some(ticket)
+        and ((old self).ticket(index) is not none or @is_ahead(other, index))
+    } else {
+      other == index or @ticket(other) is none
+    }
+  }
+
+  node = Node(index + 1)
+  if @links[node].next != node { return }
+
+  last = @links[0].previous
+  @links[node] = Links { previous: last, next: 0 }
+  @links[last].next = node
+  @links[0].previous = node
+  @tickets = proof_only(
+    @tickets[..node] + [Ticket { number: @tickets[last].number + 1 }] + @tickets[node + 1..]
+  )
+}
+
+pub fn Arrivals.leave(edit self, index: Size) {
+  require index < @size
+  claim @size == old @size and @capacity() == (old self).capacity()
+  claim @ticket(index) is none
+  claim every other: Int { other == index or @ticket(other) == (old self).ticket(other) }
+
+  node = Node(index + 1)
+  Links { previous, next } = @links[node]
+  @links[previous].next = next
+  @links[next].previous = previous
+  @links[node] = Links { previous: node, next: node }
+}
+
+pub fn Arrivals.clear(edit self) {
+  claim @size == 0 and @capacity() == (old self).capacity()
+
+  @links[0] = Links { previous: 0, next: 0 }
+  @size = 0
+}
+
+// The indexes of the entries that have arrived, from the first to the last.
+pub fn Arrivals.in_order(self) -> List<Size> {
+  claim every index in result { @ticket(index) is not none }
+  claim every index in 0..@size { @ticket(index) is none or result.has(index) }
+  claim every j, later in result {
+    every earlier in result[..j] { @is_ahead(earlier, later) }
+  }
+
+  var indexes = List<Size>(), node = @links[0].next
+  while node != 0 {
+    invariant is_in_ring(@links, @size, node)
+    invariant every index in indexes {
+      @ticket(index) is not none and (node == 0 or @is_ahead(index, node - 1))
+    }
+
+    invariant every index in 0..@size {
+      if @ticket(index) is not none and (node == 0 or @is_ahead(index, node - 1)) {
+        indexes.has(index)
+      }
+    }
+
+    invariant every j, later in indexes {
+      every earlier in indexes[..j] { @is_ahead(earlier, later) }
+    }
+
+    decreases if node == 0 {
+      0
+    } else {
+      1 + @tickets[@links[0].previous].number - @tickets[node].number
+    }
+
+    indexes.push(node - 1)
+    node = @links[node].next
+  }
+
+  indexes
+}
+
+// Follows a table that has been filled afresh. For each of its entries, `sources` has the index
+// that it used to have, or none if it's to lose its place.
+pub fn Arrivals.renumber(edit self, sources: [u32?]) {
+  require sources.size <= @size
+  proved require every source in sources { source is not some(index) or index < @size }
+  proved require every j in 0..sources.size {
+    every i in 0..j { sources[i] is none or sources[i] != sources[j] }
+  }
+
+  claim @size == sources.size and @capacity() == (old self).capacity()
+  claim every i in 0..@size {
+    (@ticket(i) is not none) == (sources[i] is some(was) and (old self).ticket(was) is not none)
+  }
+
+  claim @keeps_order_of(old self, sources)
+
+  order = @in_order()
+  var targets: List<Size?> = List.filled(@size, none)
+  @clear()
+  for index, source in sources {
+    invariant @size == index and every i: Int { @ticket(i) is none }
+    invariant every was, target in targets {
+      target is not some(i) or (i < index and sources[i] == some(u32(was)))
+    }
+
+    invariant every i in 0..index { sources[i] is not some(was) or targets[was] == some(i) }
+
+    @add()
+    if source is some(was) { targets[was] = index }
+  }
+
+  for done, was in order {
+    invariant @size == sources.size
+    invariant every i in 0..@size {
+      (@ticket(i) is not none) == (sources[i] is some(source) and order[..done].has(source))
+    }
+
+    invariant @keeps_order_of(old self, sources)
+
+    if targets[was] is some(index) { @arrive(index) }
+  }
+}
+
+pub fn Arrivals.capacity(self) -> Size { @links.size - 1 }
+
+// The claims above are written in terms of these definitions, which are never compiled.
+
+// A number that's greater the later an entry arrived, or none if it hasn't, or has left.
+pub spec fn Arrivals.ticket(self, index: Int) -> Int? {
+  if index >= 0 and is_in_ring(@links, @size, index + 1) {
+    @tickets[index + 1].number
+  } else {
+    none
+  }
+}
+
+pub spec fn Arrivals.is_ahead(self, a: Int, b: Int) -> Bool {
+  @ticket(a) is some(first) and @ticket(b) is some(second) and first < second
+}
+
+spec fn Arrivals.keeps_order_of(self, before: Arrivals, sources: [u32?]) -> Bool {
+  every i, first in sources {
+    every j, second in sources {
+      if @is_ahead(i, j) {
+        first is some(a) and second is some(b) and before.is_ahead(a, b)
+      }
+    }
+  }
+}
+
+spec fn is_in_ring(links: [Links], size: Int, node: Int) -> Bool {
+  0 <= node <= size and node < links.size and (node == 0 or links[node].next != node)
+}
+
+spec fn is_ring(links: [Links], size: Int) -> Bool {
+  require size < links.size
+
+  every node in 0..size + 1 {
+    Links { previous, next } = links[node]
+    previous <= size
+      and next <= size
+      and links[previous].next == node
+      and links[next].previous == node
+  }
+}
+
+// Each node links to the one with the next ticket, and no two have the same.
+spec fn is_in_ticket_order(links: [Links], tickets: [Ticket], size: Int) -> Bool {
+  require size < links.size, tickets.size == links.size, is_ring(links, size)
+
+  every node in 0..size + 1 {
+    every other in 1..size + 1 {
+      if is_in_ring(links, size, node) and is_in_ring(links, size, other) {
+        next = links[node].next
+        (mine, theirs) = (tickets[node].number, tickets[other].number)
+        tickets[0].number < theirs
+          and (node == other or mine != theirs)
+          and (next == 0 or mine < tickets[next].number)
+          and (theirs <= mine or (next != 0 and tickets[next].number <= theirs))
+      }
+    }
+  }
+}

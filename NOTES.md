@@ -27,6 +27,7 @@ None.
 14. No driver is reloaded for nothing. Each replug has a detach behind it, and no detach gives two.
 15. However long the drivers take, the loop in README.md coalesces the events that queued up while it
     was busy, as far as the capacity allows. A busy bus can't keep it from closing.
+16. With replugs on, a close never reverses the order in which the bus last brought two devices back.
 
 ## Other rules
 - Serial numbers are compared byte for byte, and needn't be text. An empty one is allowed, and then
@@ -44,8 +45,12 @@ None.
 - Only a close ends a hold. A timed close does so if the settle time has passed since the device's
   latest event, or the longest hold since the flap that began the hold, or if its latest event is a
   detach and the close reports an attach on its port. It's then reported as usual.
-- Among the detaches, the attaches and the held devices, a device's place is that of its earliest
-  event that no close has dealt with. A close deals with every device that it doesn't leave held.
+- Among the detaches and the held devices, a device's place is that of its earliest event that no
+  close has dealt with. A close deals with every device that it doesn't leave held.
+- With replugs off, that goes for the attaches too. With them on, an attach's place is where its
+  device last came back. Among its events that no close has dealt with, that's the first attach
+  after its latest detach, or its first attach if it has no detach.
+- Places go by the order of recording, whatever the events' times.
 - A timed close remembers a device that's still held or, with holding on, whose settle time hasn't
   passed. That counts toward the capacity. One that isn't held isn't reported without a new event.
 - A plain close releases and forgets every device.

@@ -7,6 +7,7 @@ pub module
 must not panic
 
 import sha256
+import ./arrivals { Arrivals }
 import ./device_table { DeviceTable }
 import ./line { Line }
 
@@ -36,7 +37,8 @@ pub data Options {
   settle_time: Duration = 0s,
   // How long after the flap that began its hold a device is released, even if it hasn't settled.
   longest_hold: Duration = 5s,
-  // Whether a device that the manager has is reported when it detaches and attaches again.
+  // Whether a device that the manager has is reported when it detaches and attaches again. If so,
+  // all attaches are listed in the order that their devices last came back.
   report_replugs: Bool = false,
 }
 
@@ -55,8 +57,14 @@ Refusal is Shown {
 // When a device's latest event was, and when its hold began, if it's held.
 pub data Timing { latest: MonotonicTime, held_since: MonotonicTime? = none }
 
-// A device that a timed close is going to remember.
-data Remembered { device: Device, is_attached: Bool, has_detached: Bool, timing: Timing }
+// A device that a timed close is going to remember, and its index in the table before that close.
+data Remembered {
+  device: Device,
+  index: u32,
+  is_attached: Bool,
+  has_detached: Bool,
+  timing: Timing,
+}
 
 pub type Coalescer {
   devices: DeviceTable,
@@ -67,6 +75,9 @@ pub type Coalescer {
   // Whether each device has a detach that no close has dealt with. This goes by the table's indexes
   // too, and is empty unless replugs are reported.
   detached: List<Bool>,
+  // The devices that are waiting with an attach, in the order that they last came back. It's empty
+  // unless replugs are reported.
+  arrivals: Arrivals,
   window: Duration,
   settle_time: Duration,
   longest_hold: Duration,
@@ -90,7 +101,11 @@ pub type Coalescer {
       if @timings[index].held_since is not none { @line.position(index) is not none }
     }
   }
-  claim if @report_replugs { @detached.size == @devices.capacity() }
+  claim if @report_replugs {
+    @detached.size == @devices.capacity()
+      and @arrivals.capacity() == @devices.capacity()
+      and @arrivals.size == @devices.size
+  }
   // Every window is hashed with the key that the caller gave.
   claim every method { @hash_key() == (old self).hash_key() }
 
@@ -102,11 +117,13 @@ pub fn Coalescer.new(key: secret [u8; 32], options: Options = Options {}) -> Coa
 
   devices = DeviceTable.new(key, options.capacity, options.max_serial_size)
   room = if options.settle_time > 0s { options.capacity } else { 0 }
+  replug_room = if options.report_replugs { options.capacity } else { 0 }
   Coalescer {
     devices,
     timings: List.filled(room, Timing { latest: MonotonicTime.distant_past() }),
     line: Line.new(u32(room)),
-    detached: List.filled(if options.report_replugs { options.capacity } else { 0 }, false),
+    detached: List.filled(replug_room, false),
+    arrivals: Arrivals.new(u32(replug_room)),
     window: options.window,
     settle_time: options.settle_time,
     longest_hold: options.longest_hold,
@@ -115,8 +132,15 @@ pub fn Coalescer.new(key: secret [u8; 32], options: Options = Options {}) -> Coa
 }
 
 // Adds a raw event to the open window, or opens one. An event that's refused changes nothing.
-pub fn Coalescer.record(edit self, action: Action, serial: [u8], port: u64, now: MonotonicTime)
-    fails Refusal {
+//
+// It's too long to be inlined unless that's asked for, and a call adds about a seventh to its work.
+pub inline fn Coalescer.record(
+  edit self,
+  action: Action,
+  serial: [u8],
+  port: u64,
+  now: MonotonicTime,
+) fails Refusal {
   claim never allocates
   claim never frees
   claim terminates
@@ -212,6 +236,8 @@ pub fn Coalescer.record(edit self, action: Action, serial: [u8], port: u64, now:
   if @report_replugs {
     edit has_detached = @detached[slot.index]
     has_detached = action is :detach or (slot.previous is not none and has_detached)
+    if slot.previous is none { @arrivals.add() }
+    if action is :attach { @arrivals.arrive(slot.index) } else { @arrivals.leave(slot.index) }
   }
 
   // Later events don't move the deadline, or a loose cable could hold back every other device.
@@ -229,7 +255,7 @@ pub fn Coalescer.is_due(self, now: MonotonicTime) -> Bool {
   @deadline is some(deadline) and now >= deadline
 }
 
-// The devices that are held, in the order that they'd be reported.
+// The devices that are held, in the order of their earliest events that no close has dealt with.
 pub fn Coalescer.held_devices(self) -> List<Device> {
   claim every device: Device { result.has(device) == @is_held(device) }
   claim every j, later in result {
@@ -251,8 +277,8 @@ pub fn Coalescer.held_devices(self) -> List<Device> {
 }
 
 // Ends the window, and returns its net changes. Detaches come first, so that a port is free before
-// another device arrives on it. Each kind is in the order that its devices were first seen, and a
-// replug counts as an attach.
+// another device arrives on it. Each kind is in the order that its devices were first seen. But
+// with replugs on, the attaches, marked or not, are in the order that their devices last came back.
 //
 // It releases and forgets every device, so with holding on, it's for an overflow or a shutdown.
 //
@@ -268,7 +294,8 @@ pub fn Coalescer.close(edit self, was_attached: fn(Device) -> Bool) -> List<Chan
   claim (old self).are_in_order(result)
   claim @is_empty() and @options() == (old self).options()
 
-  var detaches = List<Change>(), attaches = List<Change>()
+  var attaches = if @report_replugs { @comebacks(none, was_attached) } else { List<Change>() }
+  var detaches = List<Change>()
   for place in 0..@waiting_count() {
     invariant detaches.all(change => change.action is :detach) and @are_in_order(detaches)
     invariant attaches.all(change => change.action is :attach) and @are_in_order(attaches)
@@ -277,12 +304,15 @@ pub fn Coalescer.close(edit self, was_attached: fn(Device) -> Bool) -> List<Chan
         == (@is_before(change.device, place) and @is_news(change, was_attached(change.device)))
     }
 
-    change = @news_at(place, was_attached) else continue
+    index = @index_at(place)
+    if @report_replugs and @devices.is_attached_at(index) { continue }
+    change = @news_at(index, was_attached) else continue
     if change.action is :attach { attaches.push(change) } else { detaches.push(change) }
   }
 
   @devices.clear()
   @line.clear()
+  @arrivals.clear()
   @is_open = false
   @deadline = none
 
@@ -357,7 +387,12 @@ pub fn Coalescer.close_at(
   if @settle_time <= 0s { return @close(was_attached) }
 
   // The attaches are worked out first, since they can release detaches.
-  attaches = @news(:attach, now, Set(), was_attached)
+  attaches = if @report_replugs {
+    @comebacks(now, was_attached)
+  } else {
+    @news(:attach, now, Set(), was_attached)
+  }
+
   taken_ports = Set.of(attaches.map(change => change.device.port))
   detaches = @news(:detach, now, taken_ports, was_attached)
   prove every change in attaches { change.action is :attach }
@@ -405,7 +440,24 @@ fn Coalescer.news(
     }
 
     if not @is_ready_at(place, action, now, taken_ports) { continue }
-    changes.push(@news_at(place, was_attached) else continue)
+    changes.push(@news_at(@index_at(place), was_attached) else continue)
+  }
+
+  changes
+}
+
+// The attaches that a close reports with replugs on. `now` is none for a plain close.
+fn Coalescer.comebacks(
+  self,
+  now: MonotonicTime?,
+  was_attached: fn(Device) -> Bool,
+) -> List<Change> {
+  require @report_replugs
+
+  var changes = List<Change>()
+  for index in @arrivals.in_order() {
+    if @settle_time > 0s and now is some(time) and @keeps_hold(index, time, Set()) { continue }
+    changes.push(@news_at(index, was_attached) else continue)
   }
 
   changes
@@ -473,8 +525,9 @@ fn Coalescer.still_remembered(self, now: MonotonicTime, taken_ports: Set<u64>) -
     if now - timing.latest >= @settle_time { continue }
     if not @keeps_hold(index, now, taken_ports) { timing.held_since = none }
     is_attached = @devices.is_attached_at(index)
-    has_detached = timing.held_since is not none and @has_detached_at(place)
-    kept.push(Remembered { device: @device_at(index), is_attached, has_detached, timing })
+    has_detached = timing.held_since is not none and @has_detached_at(index)
+    device = @device_at(index)
+    kept.push(Remembered { device, index: u32(index), is_attached, has_detached, timing })
   }
 
   kept
@@ -507,9 +560,17 @@ fn Coalescer.start_again(edit self, kept: [Remembered], now: MonotonicTime) {
 
   claim @is_due_when_time_runs_out(now)
 
+  if @report_replugs {
+    @arrivals.renumber(kept.map(one => if one.timing.held_since is none {
+      none
+    } else {
+      some(one.index)
+    }))
+  }
+
   @devices.clear()
   @line.clear()
-  for done, Remembered { device, is_attached, has_detached, timing } in kept {
+  for done, Remembered { device, is_attached, has_detached, timing, .. } in kept {
     invariant @devices.size == done and @line.size == done
     invariant @devices.max_serial_size == (old @devices).max_serial_size
     invariant every other: Device {
@@ -578,27 +639,26 @@ fn Coalescer.index_at(self, place: Size) -> Size {
 }
 
 // What there is to tell the manager about a device that's waiting.
-fn Coalescer.news_at(self, place: Size, was_attached: fn(Device) -> Bool) -> Change? {
-  require place < @waiting_count()
+fn Coalescer.news_at(self, index: Size, was_attached: fn(Device) -> Bool) -> Change? {
+  require index < @devices.size
 
-  change = @change_at(place)
+  change = @change_at(index)
   is_attached = change.action is :attach
   if is_attached != was_attached(change.device) { return change }
-  if is_attached and @has_detached_at(place) { Change { ..change, is_replug: true } } else { none }
+  if is_attached and @has_detached_at(index) { Change { ..change, is_replug: true } } else { none }
 }
 
 // The latest event of a device that's waiting.
-fn Coalescer.change_at(self, place: Size) -> Change {
-  require place < @waiting_count()
+fn Coalescer.change_at(self, index: Size) -> Change {
+  require index < @devices.size
 
-  index = @index_at(place)
   Change { action: action_for(@devices.is_attached_at(index)), device: @device_at(index) }
 }
 
-fn Coalescer.has_detached_at(self, place: Size) -> Bool {
-  require place < @waiting_count()
+fn Coalescer.has_detached_at(self, index: Size) -> Bool {
+  require index < @devices.size
 
-  @report_replugs and @detached[@index_at(place)]
+  @report_replugs and @detached[index]
 }
 
 fn Coalescer.device_at(self, index: Size) -> Device {

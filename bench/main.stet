@@ -90,8 +90,9 @@ fn measure_holding(load: Load) {
   Console.print("  {per_event} ns to record an event, {per_device} ns a device for a timed close")
 }
 
-// The manager has every device, and they all reset. With a settle time, they're held through the
-// timed close, and the plain close has their replugs.
+// The manager has every device. They all reset, and come back in the opposite order to that in
+// which they went. With a settle time, they're held through the timed close, and the plain close
+// has their replugs.
 fn measure_replugs(load: Load, settle_time: Duration) {
   devices = devices_of(load, ports: 128)
   expected = devices.map(device => Change { action: :attach, device, is_replug: true })
@@ -105,9 +106,8 @@ fn measure_replugs(load: Load, settle_time: Duration) {
   var coalescer = Coalescer.new(random_key(), options), recording = 0s
   for _ in 0..load.windows {
     start = Clock.monotonic()
-    for action in [Action.detach, :attach] {
-      for device in devices { coalescer.record(action, device.serial, device.port, start) }
-    }
+    for device in reverse devices { coalescer.record(:detach, device.serial, device.port, start) }
+    for device in devices { coalescer.record(:attach, device.serial, device.port, start) }
 
     recording += Clock.monotonic() - start
     timed = coalescer.close_at(start + 100ms, _ => true)

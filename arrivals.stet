@@ -170,7 +170,7 @@ pub fn Arrivals.renumber(edit self, sources: [u32?]) {
   }
 }
 
-pub fn Arrivals.capacity(self) -> Size { @links.size - 1 }
+pub fn Arrivals.capacity(self) -> Int { @links.size - 1 }
 
 // The claims above are written in terms of these definitions, which are never compiled.
 
@@ -187,7 +187,7 @@ pub spec fn Arrivals.is_ahead(self, a: Int, b: Int) -> Bool {
   @ticket(a) is some(first) and @ticket(b) is some(second) and first < second
 }
 
-spec fn Arrivals.keeps_order_of(self, before: Arrivals, sources: [u32?]) -> Bool {
+pub spec fn Arrivals.keeps_order_of(self, before: Arrivals, sources: [u32?]) -> Bool {
   every i, first in sources {
     every j, second in sources {
       if @is_ahead(i, j) {

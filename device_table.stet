@@ -231,6 +231,13 @@ pub spec fn DeviceTable.state_of(self, serial: [u8], port: u64) -> Bool? {
   @entries[try @index_of(serial, port)].is_attached
 }
 
+// This is `is_attached_at`, for claims that mustn't call real code.
+pub spec fn DeviceTable.state_at(self, index: Int) -> Bool {
+  require 0 <= index < @size
+
+  @entries[index].is_attached
+}
+
 // Finds a device by looking at every entry, with no hashing.
 pub spec fn DeviceTable.index_of(self, serial: [u8], port: u64) -> Int? {
   claim if result is some(i) { 0 <= i < @size and @is_at(i, serial, port) }

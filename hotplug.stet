@@ -66,6 +66,9 @@ data Remembered {
   timing: Timing,
 }
 
+// A device that has come back, and whether it has a detach that no close has dealt with.
+data Comeback { device: Device, has_detached: Bool }
+
 pub type Coalescer {
   devices: DeviceTable,
   // These two go by the table's indexes. They're kept apart from it so that they can be empty while
@@ -105,6 +108,12 @@ pub type Coalescer {
     @detached.size == @devices.capacity()
       and @arrivals.capacity() == @devices.capacity()
       and @arrivals.size == @devices.size
+  }
+  claim if @report_replugs {
+    every index in 0..@devices.size {
+      (@arrivals.ticket(index) is not none)
+        == (@devices.state_at(index) and (@settle_time <= 0s or @line.position(index) is not none))
+    }
   }
   // Every window is hashed with the key that the caller gave.
   claim every method { @hash_key() == (old self).hash_key() }
@@ -216,6 +225,22 @@ pub inline fn Coalescer.record(
       or @position(other.serial, other.port) == (old self).position(other.serial, other.port)
   }
 
+  // An attach puts its device behind all that have come back, unless it repeats one that's waiting.
+  claim if succeeds and @comeback(serial, port) is some(turn) {
+    if (old self).comeback(serial, port) is some(previous) {
+      turn == previous
+    } else {
+      every other: Device {
+        if (old self).comeback(other.serial, other.port) is some(earlier) { earlier < turn }
+      }
+    }
+  }
+
+  claim every other: Device {
+    (other.serial == serial and other.port == port)
+      or @comeback(other.serial, other.port) == (old self).comeback(other.serial, other.port)
+  }
+
   if serial.size > @devices.max_serial_size { fail :serial_too_long }
   slot = @devices.put(serial, port, action is :attach) else fail :overflow
 
@@ -301,12 +326,12 @@ pub fn Coalescer.close(edit self, was_attached: fn(Device) -> Bool) -> List<Chan
     invariant attaches.all(change => change.action is :attach) and @are_in_order(attaches)
     invariant every change: Change {
       (detaches.has(change) or attaches.has(change))
-        == (@is_before(change.device, place) and @is_news(change, was_attached(change.device)))
+        == ((@is_before(change.device, place) or (@report_replugs and change.action is :attach))
+          and @is_news(change, was_attached(change.device)))
     }
 
-    index = @index_at(place)
-    if @report_replugs and @devices.is_attached_at(index) { continue }
-    change = @news_at(index, was_attached) else continue
+    if @report_replugs and @is_attached_at(place) { continue }
+    change = @news_at(place, was_attached) else continue
     if change.action is :attach { attaches.push(change) } else { detaches.push(change) }
   }
 
@@ -370,6 +395,12 @@ pub fn Coalescer.close_at(
     }
   }
 
+  claim every a: Device {
+    every b: Device {
+      if @came_back_before(a, b) { (old self).came_back_before(a, b) }
+    }
+  }
+
   // A device is remembered until it has settled, and no longer.
   claim every device: Device {
     if (old self).is_unsettled(device, now) {
@@ -418,7 +449,7 @@ fn Coalescer.news(
   taken_ports: Set<u64>,
   was_attached: fn(Device) -> Bool,
 ) -> List<Change> {
-  require @settle_time > 0s
+  require @settle_time > 0s, action is :detach or not @report_replugs
   claim every change: Change {
     result.has(change)
       == (change.action == action
@@ -440,7 +471,7 @@ fn Coalescer.news(
     }
 
     if not @is_ready_at(place, action, now, taken_ports) { continue }
-    changes.push(@news_at(@index_at(place), was_attached) else continue)
+    changes.push(@news_at(place, was_attached) else continue)
   }
 
   changes
@@ -453,14 +484,75 @@ fn Coalescer.comebacks(
   was_attached: fn(Device) -> Bool,
 ) -> List<Change> {
   require @report_replugs
+  claim every change: Change {
+    result.has(change)
+      == (@is_ready_to_attach(change.device, now) and @is_news(change, was_attached(change.device)))
+  }
+
+  claim @are_in_order(result)
 
   var changes = List<Change>()
-  for index in @arrivals.in_order() {
-    if @settle_time > 0s and now is some(time) and @keeps_hold(index, time, Set()) { continue }
-    changes.push(@news_at(index, was_attached) else continue)
+  ready = @ready_comebacks(now)
+  for done, Comeback { device, has_detached } in ready {
+    invariant changes.all(change => change.action is :attach) and @are_in_order(changes)
+    invariant every change: Change {
+      changes.has(change)
+        == (ready[..done].any(one => one.device == change.device)
+          and @is_news(change, was_attached(change.device)))
+    }
+
+    is_replug = was_attached(device)
+    if is_replug and not has_detached { continue }
+    changes.push(Change { action: :attach, device, is_replug })
   }
 
   changes
+}
+
+// The devices that are waiting with an attach and aren't held back, in the order that they came
+// back. This takes no closure, since claims can't prove the guards of a function that does.
+fn Coalescer.ready_comebacks(self, now: MonotonicTime?) -> List<Comeback> {
+  require @report_replugs
+  claim every one in result {
+    @is_ready_to_attach(one.device, now)
+      and one.has_detached == @has_detached(one.device.serial, one.device.port)
+  }
+
+  claim every device: Device {
+    if @is_ready_to_attach(device, now) { result.any(one => one.device == device) }
+  }
+
+  claim every j, later in result {
+    every earlier in result[..j] { @came_back_before(earlier.device, later.device) }
+  }
+
+  var ready = List<Comeback>()
+  order = @arrivals.in_order()
+  for done, index in order {
+    invariant every one in ready {
+      @is_ready_to_attach(one.device, now)
+        and one.has_detached == @has_detached(one.device.serial, one.device.port)
+        and @devices.index_of(one.device.serial, one.device.port) is some(at)
+        and order[..done].has(at)
+    }
+
+    invariant every device: Device {
+      if @is_ready_to_attach(device, now)
+          and @devices.index_of(device.serial, device.port) is some(at)
+          and order[..done].has(at) {
+        ready.any(one => one.device == device)
+      }
+    }
+
+    invariant every j, later in ready {
+      every earlier in ready[..j] { @came_back_before(earlier.device, later.device) }
+    }
+
+    if @settle_time > 0s and now is some(time) and @keeps_hold(index, time, Set()) { continue }
+    ready.push(Comeback { device: @device_at(index), has_detached: @detached[index] })
+  }
+
+  ready
 }
 
 // Whether the latest event of a device that's waiting is of this kind, and isn't to be held back.
@@ -525,7 +617,7 @@ fn Coalescer.still_remembered(self, now: MonotonicTime, taken_ports: Set<u64>) -
     if now - timing.latest >= @settle_time { continue }
     if not @keeps_hold(index, now, taken_ports) { timing.held_since = none }
     is_attached = @devices.is_attached_at(index)
-    has_detached = timing.held_since is not none and @has_detached_at(index)
+    has_detached = timing.held_since is not none and @has_detached_at(place)
     device = @device_at(index)
     kept.push(Remembered { device, index: u32(index), is_attached, has_detached, timing })
   }
@@ -539,6 +631,7 @@ fn Coalescer.start_again(edit self, kept: [Remembered], now: MonotonicTime) {
   require @settle_time > 0s, kept.size <= @devices.size
   proved require every one in kept { one.device.serial.size <= @devices.max_serial_size }
   proved require kept.all_distinct(one => one.device)
+  proved require every one in kept { @is_source_of(one) }
   claim not @is_open and @options() == (old self).options()
   claim every one in kept {
     @remembered_action(one.device.serial, one.device.port) == some(action_for(one.is_attached))
@@ -556,6 +649,12 @@ fn Coalescer.start_again(edit self, kept: [Remembered], now: MonotonicTime) {
 
   claim every j, later in kept {
     every earlier in kept[..j] { not @was_seen_before(later.device, earlier.device) }
+  }
+
+  claim every a: Device {
+    every b: Device {
+      if @came_back_before(a, b) { (old self).came_back_before(a, b) }
+    }
   }
 
   claim @is_due_when_time_runs_out(now)
@@ -639,26 +738,33 @@ fn Coalescer.index_at(self, place: Size) -> Size {
 }
 
 // What there is to tell the manager about a device that's waiting.
-fn Coalescer.news_at(self, index: Size, was_attached: fn(Device) -> Bool) -> Change? {
-  require index < @devices.size
+fn Coalescer.news_at(self, place: Size, was_attached: fn(Device) -> Bool) -> Change? {
+  require place < @waiting_count()
 
-  change = @change_at(index)
+  change = @change_at(place)
   is_attached = change.action is :attach
   if is_attached != was_attached(change.device) { return change }
-  if is_attached and @has_detached_at(index) { Change { ..change, is_replug: true } } else { none }
+  if is_attached and @has_detached_at(place) { Change { ..change, is_replug: true } } else { none }
 }
 
 // The latest event of a device that's waiting.
-fn Coalescer.change_at(self, index: Size) -> Change {
-  require index < @devices.size
+fn Coalescer.change_at(self, place: Size) -> Change {
+  require place < @waiting_count()
 
+  index = @index_at(place)
   Change { action: action_for(@devices.is_attached_at(index)), device: @device_at(index) }
 }
 
-fn Coalescer.has_detached_at(self, index: Size) -> Bool {
-  require index < @devices.size
+fn Coalescer.is_attached_at(self, place: Size) -> Bool {
+  require place < @waiting_count()
 
-  @report_replugs and @detached[index]
+  @devices.is_attached_at(@index_at(place))
+}
+
+fn Coalescer.has_detached_at(self, place: Size) -> Bool {
+  require place < @waiting_count()
+
+  @report_replugs and @detached[@index_at(place)]
 }
 
 fn Coalescer.device_at(self, index: Size) -> Device {
@@ -708,14 +814,32 @@ pub spec fn Coalescer.position(self, serial: [u8], port: u64) -> Int? {
   if @settle_time > 0s { @line.position(index) } else { index }
 }
 
+// A number that's greater the later a device last came back. It's none unless replugs are reported,
+// and the device is waiting with an attach.
+pub spec fn Coalescer.comeback(self, serial: [u8], port: u64) -> Int? {
+  claim (result is not none)
+    == (@options().report_replugs and @last_action(serial, port) == some(Action.attach))
+
+  if @report_replugs { @arrivals.ticket(try @devices.index_of(serial, port)) } else { none }
+}
+
+pub spec fn Coalescer.came_back_before(self, a: Device, b: Device) -> Bool {
+  @comeback(a.serial, a.port) is some(first)
+    and @comeback(b.serial, b.port) is some(second)
+    and first < second
+}
+
 // Detaches come before attaches, and each kind is in the order that its devices were first seen.
+// But with replugs on, attaches are in the order that their devices last came back.
 pub spec fn Coalescer.are_in_order(self, changes: [Change]) -> Bool {
   every j, later in changes {
     every earlier in changes[..j] {
-      if earlier.action == later.action {
-        @was_seen_before(earlier.device, later.device)
-      } else {
+      if earlier.action != later.action {
         earlier.action is :detach
+      } else if @report_replugs and later.action is :attach {
+        @came_back_before(earlier.device, later.device)
+      } else {
+        @was_seen_before(earlier.device, later.device)
       }
     }
   }
@@ -813,6 +937,21 @@ spec fn Coalescer.stays_held(
       and taken_ports.has(device.port))
 }
 
+// Whether a device is waiting with an attach that a close lets go. `now` is none for a plain close.
+spec fn Coalescer.is_ready_to_attach(self, device: Device, now: MonotonicTime?) -> Bool {
+  @last_action(device.serial, device.port) == some(Action.attach)
+    and not (now is some(time) and @is_within_hold(device, time))
+}
+
+// Whether the table has the device where and as `one` says, and it's waiting if it's to stay held.
+// It's in a `proved require`, so if it called real code, an importer couldn't rule out panics.
+spec fn Coalescer.is_source_of(self, one: Remembered) -> Bool {
+  @devices.index_of(one.device.serial, one.device.port) is some(index)
+    and index == one.index
+    and @devices.state_at(index) == one.is_attached
+    and (one.timing.held_since is none or @line.position(index) is not none)
+}
+
 spec fn Coalescer.is_kept_as(
   self,
   one: Remembered,
@@ -821,7 +960,7 @@ spec fn Coalescer.is_kept_as(
 ) -> Bool {
   (serial, port) = (one.device.serial, one.device.port)
   @is_unsettled(one.device, now)
-    and @remembered_action(serial, port) == some(action_for(one.is_attached))
+    and @is_source_of(one)
     and @latest_time(serial, port) == some(one.timing.latest)
     and one.timing.held_since
       == (if @stays_held(one.device, now, taken_ports) { @held_since(serial, port) } else { none })

@@ -185,6 +185,10 @@ pub fn coalesce_window(
         == (options.report_replugs and has_detach(events, device, done))
     }
 
+    invariant if options.report_replugs {
+      follows_comebacks(coalescer, device => last_came_back(events, device, done))
+    }
+
     invariant every i in 0..done {
       if is_last_for_device(events, i, done) {
         coalescer.last_action(events[i].device.serial, events[i].device.port)
@@ -434,6 +438,10 @@ pub fn run_and_close(
 
   var attached = copy previous, came_back = Map<Device, Int>()
   for done, step in steps {
+    invariant coalescer.options().report_replugs
+    invariant every device: Device { came_back.get(device) is not some(at) or at < done }
+    invariant follows_comebacks(coalescer, device => came_back.get(device))
+
     match step {
       :event(Event { action, device, time }) => {
         coalescer.record(action, device.serial, device.port, time) catch _ { continue }
@@ -606,6 +614,20 @@ spec fn is_tracked(coalescer: Coalescer, drivers: Drivers) -> Bool {
         coalescer.last_action(device.serial, device.port) is not none
       }
   }
+}
+
+// The coalescer has the same devices down as having come back, and in the same order.
+spec fn follows_comebacks(coalescer: Coalescer, came_back: fn(Device) -> Int?) -> Bool {
+  (every device: Device {
+    (coalescer.comeback(device.serial, device.port) is none) == (came_back(device) is none)
+  })
+    and every a: Device {
+      every b: Device {
+        if coalescer.came_back_before(a, b) {
+          came_back(a) is some(first) and came_back(b) is some(second) and first < second
+        }
+      }
+    }
 }
 
 // Nothing that was waiting is lost, and no other device is touched.

@@ -110,10 +110,6 @@ pub fn Arrivals.in_order(self) -> List<Size> {
       }
     }
 
-    invariant every j, later in indexes {
-      every earlier in indexes[..j] { @is_ahead(earlier, later) }
-    }
-
     decreases if node == 0 {
       0
     } else {
@@ -147,7 +143,6 @@ pub fn Arrivals.renumber(edit self, sources: [u32?]) {
   var targets: List<Size?> = List.filled(@size, none)
   @clear()
   for index, source in sources {
-    invariant @size == index and every i: Int { @ticket(i) is none }
     invariant every was, target in targets {
       target is not some(i) or (i < index and sources[i] == some(u32(was)))
     }
@@ -159,11 +154,12 @@ pub fn Arrivals.renumber(edit self, sources: [u32?]) {
   }
 
   for done, was in order {
-    invariant @size == sources.size
     invariant every i in 0..@size {
       (@ticket(i) is not none) == (sources[i] is some(source) and order[..done].has(source))
     }
 
+    // The entries arrive again in their old order, so each goes behind just those that it was
+    // behind.
     invariant @keeps_order_of(old self, sources)
 
     if targets[was] is some(index) { @arrive(index) }

@@ -38,7 +38,7 @@ fn main() {
 | `deadline`, `is_due(now)` | Say when to close the window. The package has no timer, so wait for your next event or the deadline, whichever is first. |
 | `close(was_attached)` | Ends the window, and returns its changes in a new list, detaches first. `was_attached` says whether you have a device, counting every earlier window's changes. It releases and forgets every device. |
 | `close_at(now, was_attached)` | The timed close. It's like `close`, but leaves out the devices that stay held, and remembers those that haven't settled. With holding off, the two are the same. |
-| `held_devices()` | Lists the devices that are held, in the order that they'd be reported. |
+| `held_devices()` | Lists the devices that are held, in the order of their earliest events that no close has dealt with. |
 
 Catch both refusals, or one hostile device can stop your manager. After an `:overflow`, call
 `close` and record the event again. It then always fits. After `:serial_too_long`, log the event and
@@ -51,11 +51,11 @@ go on. demo/main.stet is a manager that does both. It plays a made-up burst, so 
 | `max_serial_size` | 378 | The longest serial number, in bytes. The default fits any USB string, as UTF-8 |
 | `settle_time` | 0s | How long a flapping device has to be quiet to be released. Zero or less turns holding off |
 | `longest_hold` | 5s | How long after the flap that began its hold a device is released anyway |
-| `report_replugs` | false | Whether to report a device of yours that detaches and then attaches again |
+| `report_replugs` | false | Whether to report a device of yours that detaches and then attaches again. It also changes the order of attaches |
 
 The table takes about `capacity * (max_serial_size + 48)` bytes. For each device, holding adds at
-most 32, and replugs add one. In bench/main.stet, recording an event with a 16-byte serial number
-took 20 to 40 ns among 127 devices, and 100 to 210 ns among a million, with holding and replugs off
+most 32, and replugs add 9. In bench/main.stet, recording an event with a 16-byte serial number
+took 20 to 60 ns among 127 devices, and 100 to 230 ns among a million, with holding and replugs off
 or on. To build that or the demo, run `stet build bench/main.stet -o tmp/bench` or
 `stet build demo/main.stet -o tmp/demo`.
 
@@ -162,6 +162,12 @@ true. You get one when you have the device, its latest event is an attach, and i
 no close has dealt with. However often it bounced, that's one replug. In the order of changes, and
 in releasing a held detach on its port, it counts as an attach.
 
+With `report_replugs` on, a close lists all its attaches, marked or not, in the order that their
+devices *last came back*. So if your bus finds a hub before its devices, a close that reports both
+has the hub first. Among a device's events that no close has dealt with, it last came back at the
+first attach after its latest detach, or at its first attach if it has no detach. A repeated attach
+moves nothing, and the order is that of recording, whatever the times.
+
 ```stet
 import clock
 import devices/hotplug { Coalescer, Device, Options }
@@ -196,6 +202,8 @@ fn main() {
 - **A device can be reported before its hub.** The package doesn't know which device is behind which
   hub. It promises only that detaches come before attaches, each in the order of its device's
   earliest event that no close has dealt with. A close deals with all that it doesn't leave held.
+  With `report_replugs` on, attaches are in the order of coming back instead. A hub then follows any
+  of its devices that the bus doesn't bring back after it.
 - **Events cancel, and are put in order, only within a window or a hold.** If a deadline or an
   overflow falls between two events, you can hear of a device that came and went, or of an attach
   before the detach that frees its port.
@@ -245,7 +253,8 @@ The first three lists are about a manager, and their claims are in proved.stet. 
 - A window reports a replug exactly when `report_replugs` is on, and a device that the manager has
   detaches in that window and ends it attached.
 - All of a window's detaches come before all of its attaches. Each kind comes in the order that its
-  devices were first seen in the window.
+  devices were first seen in the window, except that with `report_replugs` on, attaches come in the
+  order that their devices last came back.
 - `is_due` turns true one window's length after the first event that was accepted, whatever events
   follow, and stays true until the window is closed.
 
@@ -264,6 +273,8 @@ The first three lists are about a manager, and their claims are in proved.stet. 
   hears a detach or a replug from the first close that doesn't leave the device held.
 - No driver is reloaded for nothing. A replug only comes for a device that has detached since the
   manager got it, and since its last replug.
+- A close never reverses the order in which the bus last brought two devices back, however many
+  closes they were held through. Refused events don't count.
 
 **Of single calls,** however the manager behaves:
 - `record` refuses an event exactly when its serial number is too long, or its device is new and the
@@ -279,6 +290,9 @@ The first three lists are about a manager, and their claims are in proved.stet. 
 - A close lists detaches first. Within each kind, a device's place is that of its earliest event
   that no close has dealt with. `held_devices` lists just the held devices, each once, in the order
   of those events.
+- With `report_replugs` on, attaches have an order of their own instead. An attach puts its device
+  last in it, unless the device's latest event is an attach that no close has dealt with. No event
+  moves another device, and a timed close keeps the order of those that stay held.
 - `close_at` remembers exactly the devices whose settle time hasn't passed, and none with holding
   off. The deadline is then the first moment at which one's settle time or longest hold runs out,
   but no sooner than a window after the close. If none is remembered, there's no deadline.

@@ -104,12 +104,12 @@ fn manage() {
     }
 
     match answer {
-      :event(event) => record(edit coalescer, event) catch refusal {
+      :event(event) => record_now(edit coalescer, event) catch refusal {
         match refusal {
           :overflow => {
             // Only the plain close is sure to make room.
             release_all(edit coalescer, edit attached)
-            record(edit coalescer, event)
+            record_now(edit coalescer, event)
           }
           :serial_too_long => Log.line("ignored a device on port {event.port}: {refusal}")
         }
@@ -123,7 +123,7 @@ fn manage() {
 }
 
 // This reads the clock itself, since a time from before `apply` could open a window that's overdue.
-fn record(edit coalescer: Coalescer, event: Event) {
+fn record_now(edit coalescer: Coalescer, event: Event) {
   coalescer.record(event.action, event.serial, event.port, Clock.monotonic())
 }
 

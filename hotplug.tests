@@ -143,6 +143,27 @@ test "the longest serial number is kept whole, and a longer one is refused" {
   expect coalescer.close(_ => false) == [attach(longest, 1)]
 }
 
+test "serial numbers needn't be text, and any port will do" {
+  last_port = u64.max_value()
+  devices = [
+    Device { serial: [255], port: last_port },
+    Device { serial: [255, 0], port: last_port },
+    Device { serial: [], port: last_port },
+    Device { serial: [], port: 0 },
+  ]
+
+  var coalescer = Coalescer.new(key)
+  for ms, device in devices {
+    coalescer.record(:attach, device.serial, device.port, at(1ms * ms))
+  }
+
+  coalescer.record(:detach, devices[0].serial, last_port, at(4ms))
+  expect coalescer.deadline == at(100ms)
+  expect coalescer.close_at(at(100ms), _ => false)
+    == devices[1..].map(device => Change { action: :attach, device })
+  expect coalescer.deadline is none
+}
+
 test "a refusal names the option that caused it" {
   expect "{Refusal.overflow}".contains("capacity")
   expect "{Refusal.serial_too_long}".contains("max_serial_size")

@@ -171,3 +171,27 @@ test "a device that the manager turns down isn't offered again without a new eve
 
   expect manager.finish() == ["100: attach pen@1", "300: attach mouse@2"]
 }
+
+test "a device that moves can reach its new port before its held detach from the old one" {
+  var manager = Manager.new(Options { settle_time: 500ms }, has: ["pen@1"])
+  manager.play(flaps("pen@1", :detach, [0, 10, 20]) + attach("pen@2", 30))
+  expect manager.finish() == ["100: attach pen@2", "520: detach pen@1"]
+}
+
+test "a device doesn't wait for its held hub, with replugs off or on" {
+  var manager = Manager.new(Options { settle_time: 500ms, report_replugs: each(false, true) })
+  manager.play(flaps("hub@1", :attach, [0, 10, 20]) + attach("pen@11", 30))
+  expect manager.finish() == ["100: attach pen@11", "520: attach hub@1"]
+}
+
+test "with a window of zero, each event is reported at once unless it's held" {
+  var manager = Manager.new(Options { window: 0ms, settle_time: 500ms })
+  manager.play(flaps("pen@1", :attach, [0, 10, 20]) + attach("mouse@2", 30))
+  manager.wait_until(519)
+  expect manager.coalescer.deadline == at(520)
+  manager.wait_until(520)
+  expect manager.coalescer.deadline == at(530)
+  manager.wait_until(530)
+  expect manager.coalescer.deadline is none
+  expect manager.heard == ["0: attach pen@1", "30: attach mouse@2"]
+}

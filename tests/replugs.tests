@@ -182,3 +182,46 @@ test "an attach that a close has dealt with gives a remembered device no place" 
   manager.play(attach("pen@11", 0) + attach("hub@1", 200) + attach("pen@11", 210))
   expect manager.finish() == ["100: attach pen@11", "300: attach hub@1", "300: attach pen@11"]
 }
+
+test "a hub that bounces follows a device that the bus doesn't bring back after it" {
+  var manager = Manager.new(replugs)
+  manager.play(flaps("hub@1", :attach, [0, 10, 20]) + attach("pen@11", 5))
+  expect manager.finish() == ["100: attach pen@11", "100: attach hub@1"]
+}
+
+test "a hub's reset keeps both orders through closes that forget another device" {
+  options = Options { ..replugs, settle_time: 500ms }
+  var manager = Manager.new(options, has: ["hub@1", "pen@11", "cam@12"])
+  manager.play(
+    attach("mouse@2", 0)
+      + flaps("pen@11", :detach, [200, 250])
+      + flaps("cam@12", :detach, [201, 240])
+      + flaps("hub@1", :detach, [202, 230])
+  )
+
+  for ms in [300, 500] {
+    expect manager.coalescer.deadline == at(ms)
+    manager.wait_until(ms)
+    expect manager.held() == ["pen@11", "cam@12", "hub@1"]
+  }
+
+  expect manager.finish()
+    == ["100: attach mouse@2", "730: replug hub@1", "830: replug cam@12", "830: replug pen@11"]
+}
+
+test "repeated attaches put off a replug only until the longest hold runs out" {
+  options = Options { ..replugs, settle_time: 500ms, longest_hold: 1s }
+  var manager = Manager.new(options, has: ["pen@1"])
+  manager.play(detach("pen@1", 0) + [30, 430, 830, 1230].flat_map(ms => attach("pen@1", ms)))
+  expect manager.finish() == ["1030: replug pen@1"]
+}
+
+test "the plain close after an overflow replugs a held hub before its devices" {
+  options = Options { ..replugs, settle_time: 500ms, capacity: 2 }
+  var manager = Manager.new(options, has: ["hub@1", "pen@11"])
+  manager.play(hub_reset())
+  expect manager.play(attach("mouse@2", 200)) fails :overflow
+  manager.close()
+  manager.play(attach("mouse@2", 200))
+  expect manager.finish() == ["close: replug hub@1", "close: replug pen@11", "300: attach mouse@2"]
+}

@@ -1,8 +1,7 @@
 import ./device_table { colliding_devices, counting_key, key_of, longest_chain, unlink }
+import ./tests/helpers { at }
 
 const key = [u8(7); 32]
-
-fn at(elapsed: Duration) -> MonotonicTime { MonotonicTime.distant_past() + 1h + elapsed }
 
 fn attach(serial: Str, port: u64) -> Change {
   Change { action: :attach, device: Device { serial: serial.bytes, port } }

@@ -1,8 +1,9 @@
 import ./hotplug { Options }
+import ./tests/helpers { at }
 
 fn event(action: Action, serial: Str, ms: Int) -> Event {
   device = Device { serial: serial.bytes, port: 1 }
-  Event { action, device, time: MonotonicTime.distant_past() + 1ms * ms }
+  Event { action, device, time: at(1ms * ms) }
 }
 
 fn devices(serials: [Text]) -> Set<Device> {
@@ -43,16 +44,14 @@ test "one window mentions only the devices that came or went" {
 test "a window is due 100 ms after its first event, whatever comes later or overflows" {
   var coalescer = Coalescer.new([0; 32], Options { capacity: each(1, 8) })
   ms = each(0, 99, 100, 400, 1 << 40)
-  now = MonotonicTime.distant_past() + 1ms * ms
+  now = at(1ms * ms)
   expect is_due_after(edit coalescer, sample_events(), now) == (ms >= 100)
 }
 
-fn at(ms: Int) -> MonotonicTime { MonotonicTime.distant_past() + 1ms * ms }
-
 test "a replay with holds leaves out only the devices that haven't settled" {
-  (last_close, expected) = each((450, "hub pen"), (650, "hub"), (900, "hub mouse"))
+  (last_close, expected) = each((450ms, "hub pen"), (650ms, "hub"), (900ms, "hub mouse"))
   var coalescer = Coalescer.new([0; 32], Options { settle_time: 500ms })
-  closes: List<List<MonotonicTime>> = [[], [], [], [at(100)], [], [at(250), at(350)]]
+  closes: List<List<MonotonicTime>> = [[], [], [], [at(100ms)], [], [at(250ms), at(350ms)]]
   previous = devices(["disk", "mouse"])
   expect replay_with_holds(edit coalescer, previous, sample_events(), closes, at(last_close))
     == devices(expected.words().map(word => copy word))
@@ -60,10 +59,10 @@ test "a replay with holds leaves out only the devices that haven't settled" {
 
 test "a timed close mentions a held departure only when its port is taken" {
   var coalescer = Coalescer.new([0; 32], Options { settle_time: 500ms })
-  for action in [Action.attach, :detach] { coalescer.record(action, "pen", 1, at(0)) }
-  expect timed_changes(edit coalescer, devices(["pen"]), at(100)) == []
-  coalescer.record(:attach, "hub", 1, at(200))
-  expect timed_changes(edit coalescer, devices(["pen"]), at(300)).map(change => change.action)
+  for action in [Action.attach, :detach] { coalescer.record(action, "pen", 1, at(0ms)) }
+  expect timed_changes(edit coalescer, devices(["pen"]), at(100ms)) == []
+  coalescer.record(:attach, "hub", 1, at(200ms))
+  expect timed_changes(edit coalescer, devices(["pen"]), at(300ms)).map(change => change.action)
     == [:detach, :attach]
 }
 
@@ -77,17 +76,18 @@ test "an event just before a close can stretch a hold to nearly two windows over
 
   ms = each(497, 498)
   var coalescer = Coalescer.new([0; 32], Options { settle_time: 1s, longest_hold: 300ms })
-  expect run_on_time(edit coalescer, Set(), events, at(ms)).has_all(devices(["pen"])) == (ms == 498)
+  expect run_on_time(edit coalescer, Set(), events, at(1ms * ms)).has_all(devices(["pen"]))
+    == (ms == 498)
 }
 
 test "a reset leaves a handle dead until the close that releases its device" {
-  last = each(Step.timed_close(at(529)), :timed_close(at(530)), :close)
-  dead = if last == :timed_close(at(529)) { devices(["pen"]) } else { devices([]) }
+  last = each(Step.timed_close(at(529ms)), :timed_close(at(530ms)), :close)
+  dead = if last == :timed_close(at(529ms)) { devices(["pen"]) } else { devices([]) }
   var coalescer = Coalescer.new([0; 32], Options { settle_time: 500ms, report_replugs: true })
   steps: List<Step> = [
     :event(event(:detach, "pen", 0)),
     :event(event(:attach, "pen", 30)),
-    :timed_close(at(100)),
+    :timed_close(at(100ms)),
     last,
   ]
 
@@ -102,10 +102,10 @@ test "a hub that came back first is reported first, by either close after a hold
     :event(event(:detach, "hub", 1)),
     :event(event(:attach, "hub", 30)),
     :event(event(:attach, "pen", 60)),
-    :timed_close(at(100)),
+    :timed_close(at(100ms)),
     :event(event(:attach, "hub", 110)),
   ]
 
-  last = run_and_close(edit coalescer, devices(["hub", "pen"]), steps, each(none, some(at(610))))
+  last = run_and_close(edit coalescer, devices(["hub", "pen"]), steps, each(none, some(at(610ms))))
   expect last.changes.map(change => last.came_back.get(change.device)) == [2, 3]
 }

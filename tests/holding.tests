@@ -1,7 +1,8 @@
 // Holding back a device that flaps. Times are in milliseconds, and "pen@1" is a pen on port 1.
 
 import hotplug { Action, Options }
-import ./manager { Manager, at, attach, detach, flaps, holding }
+import ./helpers { at }
+import ./manager { Manager, attach_at, detach_at, flaps, holding }
 
 fn every_ms(step: Int, last: Int) -> List<Int> { List.filled_by(last / step + 1, i => i * step) }
 
@@ -28,6 +29,14 @@ test "with no settle time nothing is held, even if time runs backwards" {
   manager.record(0, :attach, "pen@1")
   manager.record(each(0, 1, -9000), :detach, "pen@1")
   expect manager.held() == []
+}
+
+test "a flap at the clock's first moment is held like any other" {
+  var manager = Manager.new()
+  first = MonotonicTime.distant_past()
+  for action in [Action.detach, :attach] { manager.coalescer.record(action, "pen", 1, first) }
+  manager.close_at(first + 100ms)
+  expect manager.held() == ["pen@1"] and manager.coalescer.deadline == first + 500ms
 }
 
 test "a refused event is no device's previous event" {
@@ -57,9 +66,9 @@ test "a plain close releases and forgets every device" {
 
 test "a loose cable gives one change, and no other device waits for it" {
   var manager = Manager.new()
-  manager.play(flaps("pen@1", :attach, every_ms(30, 1020)) + attach("mouse@2", 250))
+  manager.play(flaps("pen@1", :attach, every_ms(30, 1020)) + attach_at("mouse@2", 250))
   manager.wait_until(1060)
-  expect manager.held() == ["pen@1"] and manager.coalescer.deadline == at(1520)
+  expect manager.held() == ["pen@1"] and manager.coalescer.deadline == at(1520ms)
   manager.wait_until(1520)
   expect manager.coalescer.deadline is none
   expect manager.heard == ["340: attach mouse@2", "1520: attach pen@1"]
@@ -73,7 +82,7 @@ test "a slow flap, with one event in each window, is held and then released in s
   }
 
   manager.wait_until(1099)
-  expect manager.held() == ["pen@1"] and manager.coalescer.deadline == at(1100)
+  expect manager.held() == ["pen@1"] and manager.coalescer.deadline == at(1100ms)
   expect manager.finish() == ["100: attach pen@1"] and manager.held() == []
 }
 
@@ -96,16 +105,16 @@ test "with a settle time of zero, timed closes report each step of a slow flap" 
 test "a detach at the settle time is reported at once, and one just before it is held" {
   (detached, reported) = each((500, 600), (499, 999))
   var manager = Manager.new()
-  manager.play(attach("pen@1", 0) + detach("pen@1", detached))
+  manager.play(attach_at("pen@1", 0) + detach_at("pen@1", detached))
   expect manager.finish() == ["100: attach pen@1", "{reported}: detach pen@1"]
 }
 
 test "a second attach isn't held, but the device is remembered from it" {
   var manager = Manager.new()
-  manager.play(attach("pen@1", 0) + attach("pen@1", 10))
+  manager.play(attach_at("pen@1", 0) + attach_at("pen@1", 10))
   expect manager.held() == []
   manager.wait_until(100)
-  expect manager.held() == [] and manager.coalescer.deadline == at(510)
+  expect manager.held() == [] and manager.coalescer.deadline == at(510ms)
   expect manager.finish() == ["100: attach pen@1"]
 }
 
@@ -124,13 +133,13 @@ test "a device that takes too long to settle is released, and can be held again"
 test "a swap releases the held departure from its own port, and no other" {
   var manager = Manager.new(has: ["A@1", "C@2"])
   manager.play(
-    flaps("A@1", :detach, [0, 10, 20]) + flaps("C@2", :detach, [30, 40, 50]) + attach("B@1", 200)
+    flaps("A@1", :detach, [0, 10, 20]) + flaps("C@2", :detach, [30, 40, 50]) + attach_at("B@1", 200)
   )
 
   manager.wait_until(300)
-  expect manager.coalescer.deadline == at(520)
+  expect manager.coalescer.deadline == at(520ms)
   manager.wait_until(520)
-  expect manager.coalescer.deadline == at(620)
+  expect manager.coalescer.deadline == at(620ms)
   expect manager.finish() == ["300: detach A@1", "300: attach B@1", "620: detach C@2"]
 }
 
@@ -139,9 +148,9 @@ test "a device's place is that of its earliest event that no close has dealt wit
   manager.play(flaps("pen@11", :detach, [0, 310]) + flaps("hub@1", :detach, [10, 300]))
   expect manager.held() == ["hub@1", "pen@11"]
   manager.wait_until(720)
-  expect manager.coalescer.deadline == at(800)
-  manager.play(attach("mouse@2", 720))
-  expect manager.coalescer.deadline == at(820)
+  expect manager.coalescer.deadline == at(800ms)
+  manager.play(attach_at("mouse@2", 720))
+  expect manager.coalescer.deadline == at(820ms)
   expect manager.finish() == [
     "100: detach pen@11",
     "100: detach hub@1",
@@ -153,17 +162,17 @@ test "a device's place is that of its earliest event that no close has dealt wit
 
 test "remembered devices take up room, and a plain close frees it" {
   var manager = Manager.new(Options { ..holding, capacity: 2 })
-  manager.play(flaps("pen@1", :attach, [0, 10, 20]) + attach("mouse@2", 30))
-  expect manager.play(attach("disk@3", 200)) fails :overflow
+  manager.play(flaps("pen@1", :attach, [0, 10, 20]) + attach_at("mouse@2", 30))
+  expect manager.play(attach_at("disk@3", 200)) fails :overflow
   manager.close()
-  manager.play(attach("disk@3", 200))
+  manager.play(attach_at("disk@3", 200))
   expect manager.finish() == ["100: attach mouse@2", "close: attach pen@1", "300: attach disk@3"]
 }
 
 test "a device that the manager turns down isn't offered again without a new event" {
   var manager = Manager.new()
   manager.turns_down = ["pen@1"]
-  manager.play(attach("pen@1", 0) + attach("mouse@2", 200))
+  manager.play(attach_at("pen@1", 0) + attach_at("mouse@2", 200))
   if each(false, true) {
     manager.wait_until(300)
     manager.close()
@@ -174,23 +183,23 @@ test "a device that the manager turns down isn't offered again without a new eve
 
 test "a device that moves can reach its new port before its held detach from the old one" {
   var manager = Manager.new(Options { settle_time: 500ms }, has: ["pen@1"])
-  manager.play(flaps("pen@1", :detach, [0, 10, 20]) + attach("pen@2", 30))
+  manager.play(flaps("pen@1", :detach, [0, 10, 20]) + attach_at("pen@2", 30))
   expect manager.finish() == ["100: attach pen@2", "520: detach pen@1"]
 }
 
 test "a device doesn't wait for its held hub, with replugs off or on" {
   var manager = Manager.new(Options { settle_time: 500ms, report_replugs: each(false, true) })
-  manager.play(flaps("hub@1", :attach, [0, 10, 20]) + attach("pen@11", 30))
+  manager.play(flaps("hub@1", :attach, [0, 10, 20]) + attach_at("pen@11", 30))
   expect manager.finish() == ["100: attach pen@11", "520: attach hub@1"]
 }
 
 test "with a window of zero, each event is reported at once unless it's held" {
   var manager = Manager.new(Options { window: 0ms, settle_time: 500ms })
-  manager.play(flaps("pen@1", :attach, [0, 10, 20]) + attach("mouse@2", 30))
+  manager.play(flaps("pen@1", :attach, [0, 10, 20]) + attach_at("mouse@2", 30))
   manager.wait_until(519)
-  expect manager.coalescer.deadline == at(520)
+  expect manager.coalescer.deadline == at(520ms)
   manager.wait_until(520)
-  expect manager.coalescer.deadline == at(530)
+  expect manager.coalescer.deadline == at(530ms)
   manager.wait_until(530)
   expect manager.coalescer.deadline is none
   expect manager.heard == ["0: attach pen@1", "30: attach mouse@2"]

@@ -1,11 +1,13 @@
 // Compares holding and replugs with a slow model that keeps raw events, and checks on the way for
-// the harms that must never happen. Times are in ticks, and lengths are short, so ties are common.
+// the harms that must never happen. Times are in microseconds, which are the clock's ticks. Lengths
+// are short, so ties are common.
 
 import hotplug { Action, Change, Coalescer, Device, Options, Refusal }
 import random
+import ./helpers { Port, Serial, apply, at, device_of, max_serial_size }
 
-type Serial = Int where 0 <= it < 4
-type Port = u64 where it < 2
+// This model leaves out the last serial number, since a flap needs several events of one device.
+type FewSerials = Serial where it < 4
 type SmallCapacity = Int where 1 <= it <= 6
 type Length = Int where -1 <= it <= 12
 
@@ -22,20 +24,11 @@ data Settings {
 
 // With `turn_down`, the manager drops a device by itself, as if its driver had failed.
 type Step =
-  | event(Action, Serial, Port)
+  | event(Action, FewSerials, Port)
   | wait(Pause)
   | timed_close
   | close
-  | turn_down(Serial, Port)
-
-const serials: List<Text> = ["", "a", "ab", "abc"]
-const max_serial_size = 2
-
-fn at(tick: Int) -> MonotonicTime { MonotonicTime.distant_past() + 1h + 1us * tick }
-
-fn device_of(serial: Serial, port: Port) -> Device {
-  Device { serial: serials[serial].bytes, port }
-}
+  | turn_down(FewSerials, Port)
 
 fn Settings.options(self) -> Options {
   Options {
@@ -190,15 +183,11 @@ type Run {
   listed_since: Map<Device, Int> = Map(),
 }
 
-fn apply(edit attached: Set<Device>, action: Action, device: Device) {
-  match action {
-    :attach => attached.add(device)
-    :detach => _ = attached.swap_remove(device)
-  }
-}
-
 fn Run.try_record(edit self, action: Action, device: Device) -> Refusal? {
-  @coalescer.record(action, device.serial, device.port, at(@now)) catch refusal { return refusal }
+  @coalescer.record(action, device.serial, device.port, at(1us * @now)) catch refusal {
+    return refusal
+  }
+
   if action is :attach and not @raw.has(device) {
     @brought_back = @brought_back.filter(other => other != device) + [device]
   }
@@ -247,7 +236,7 @@ fn Run.step(edit self, step: Step) {
     }
     :wait(pause) => @now += pause
     :timed_close => {
-      changes = @coalescer.close_at(at(@now), device => @attached.has(device))
+      changes = @coalescer.close_at(at(1us * @now), device => @attached.has(device))
       expect changes == @model.close_at(@now, @attached)
       @hear(changes)
     }
@@ -269,7 +258,7 @@ fn Run.step(edit self, step: Step) {
 
   held = @coalescer.held_devices()
   expect held == @model.held()
-  expect @coalescer.deadline == @model.deadline().map(at)
+  expect @coalescer.deadline == @model.deadline().map(ticks => at(1us * ticks))
   @listed_since = Map.of(held, device => (device, @listed_since.get(device) else @now))
 }
 
@@ -282,11 +271,11 @@ fn Run.wait_punctually(edit self, ticks: Int) {
       expect @now - since <= max(longest_hold, 0) + 2 * max(window, 0)
     }
 
-    if @coalescer.is_due(at(@now)) { @step(:timed_close) }
+    if @coalescer.is_due(at(1us * @now)) { @step(:timed_close) }
   }
 }
 
-fn compare(settings: Settings, start: [(Serial, Port)], steps: [Step], is_punctual: Bool) {
+fn compare(settings: Settings, start: [(FewSerials, Port)], steps: [Step], is_punctual: Bool) {
   attached = Set.of(start.map(((serial, port)) => device_of(serial, port)))
   coalescer = Coalescer.new([0; 32], settings.options())
   var run = Run { coalescer, model: Model { settings }, attached, raw: attached }
@@ -305,7 +294,7 @@ fn compare(settings: Settings, start: [(Serial, Port)], steps: [Step], is_punctu
 
 test "any run agrees with the model" (
   settings: Settings,
-  start: List<(Serial, Port)>,
+  start: List<(FewSerials, Port)>,
   steps: List<Step>,
   is_punctual: Bool,
 ) {

@@ -2,10 +2,9 @@
 // port 1.
 
 import hotplug { Action, Change, Coalescer, Device, Options }
+import ./helpers { apply, at }
 
 pub const holding = Options { window: 100ms, settle_time: 500ms, longest_hold: 2s }
-
-pub fn at(ms: Int) -> MonotonicTime { MonotonicTime.distant_past() + 1h + 1ms * ms }
 
 fn device_named(name: Str) -> Device {
   (serial, port) = name.cut('@')
@@ -30,15 +29,13 @@ pub fn Manager.new(options: Options = holding, has: List<Text> = []) -> Manager 
 
 pub fn Manager.record(edit self, ms: Int, action: Action, name: Str) {
   device = device_named(name)
-  @coalescer.record(action, device.serial, device.port, at(ms))
+  @coalescer.record(action, device.serial, device.port, at(1ms * ms))
 }
 
-fn Manager.apply(edit self, label: Str, changes: [Change]) {
+fn Manager.hear(edit self, label: Str, changes: [Change]) {
   for change in changes {
-    match change.action {
-      :attach => if not @turns_down.has(name_of(change.device)) { @attached.add(change.device) }
-      :detach => _ = @attached.swap_remove(change.device)
-    }
+    is_turned_down = change.action is :attach and @turns_down.has(name_of(change.device))
+    if not is_turned_down { apply(edit @attached, change.action, change.device) }
 
     if change.is_replug { expect change.action is :attach }
     kind = if change.is_replug { "replug" } else { change.action.name }
@@ -48,17 +45,17 @@ fn Manager.apply(edit self, label: Str, changes: [Change]) {
 
 pub fn Manager.close(edit self) {
   changes = @coalescer.close(device => @attached.has(device))
-  @apply("close", changes)
+  @hear("close", changes)
 }
 
 pub fn Manager.close_at(edit self, now: MonotonicTime) {
   changes = @coalescer.close_at(now, device => @attached.has(device))
-  @apply("{(now - at(0)).ms()}", changes)
+  @hear("{(now - at(0ms)).ms()}", changes)
 }
 
 // Makes a timed close at each deadline, up to and including `ms`.
 pub fn Manager.wait_until(edit self, ms: Int) {
-  while @coalescer.deadline is some(deadline) and deadline <= at(ms) { @close_at(deadline) }
+  while @coalescer.deadline is some(deadline) and deadline <= at(1ms * ms) { @close_at(deadline) }
 }
 
 pub data Event { ms: Int, action: Action, name: Text }
@@ -78,8 +75,8 @@ pub fn flaps(name: Str, first: Action, times: List<Int>) -> List<Event> {
   })
 }
 
-pub fn attach(name: Str, ms: Int) -> List<Event> { flaps(name, :attach, [ms]) }
-pub fn detach(name: Str, ms: Int) -> List<Event> { flaps(name, :detach, [ms]) }
+pub fn attach_at(name: Str, ms: Int) -> List<Event> { flaps(name, :attach, [ms]) }
+pub fn detach_at(name: Str, ms: Int) -> List<Event> { flaps(name, :detach, [ms]) }
 
 // Goes on closing until no device is remembered, and returns all that the manager has heard.
 pub fn Manager.finish(edit self) -> List<Text> {

@@ -1,27 +1,10 @@
 // Compares the package with a manager that's given every raw event.
 
 import hotplug { Action, Change, Coalescer, Device, Options, Refusal }
+import ./helpers { Port, Serial, apply, device_of, max_serial_size }
 
-// There are few devices, so that random events often name the same one. Some serial numbers are the
-// start of others.
-type Serial = Int where 0 <= it < 5
-type Port = u64 where it < 2
 type SmallCapacity = Int where 1 <= it <= 9
 type Step = event(Action, Serial, Port) | close
-
-const serials: List<Text> = ["", "a", "ab", "b", "abc"]
-const max_serial_size = 2
-
-fn device_of(serial: Serial, port: Port) -> Device {
-  Device { serial: serials[serial].bytes, port }
-}
-
-fn apply(edit attached: Set<Device>, action: Action, device: Device) {
-  match action {
-    :attach => attached.add(device)
-    :detach => _ = attached.swap_remove(device)
-  }
-}
 
 type Model {
   capacity: SmallCapacity,

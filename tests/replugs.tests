@@ -1,7 +1,8 @@
 // Reporting a device that was replugged. Times are in milliseconds, and "pen@1" is a pen on port 1.
 
 import hotplug { Options }
-import ./manager { Event, Manager, at, attach, detach, flaps, holding }
+import ./helpers { at }
+import ./manager { Event, Manager, attach_at, detach_at, flaps, holding }
 
 const replugs = Options { report_replugs: true }
 const held_replugs = Options { ..holding, report_replugs: true }
@@ -15,8 +16,8 @@ test "a reset gives a replug, but only if the option is on" {
 
 test "several bounces give one replug, and a repeated attach after it gives nothing" {
   var manager = Manager.new(replugs, has: ["pen@1"])
-  manager.play(flaps("pen@1", :detach, [0, 10, 20, 30, 40, 50]) + attach("pen@1", 200))
-  expect manager.coalescer.deadline == at(300)
+  manager.play(flaps("pen@1", :detach, [0, 10, 20, 30, 40, 50]) + attach_at("pen@1", 200))
+  expect manager.coalescer.deadline == at(300ms)
   expect manager.finish() == ["100: replug pen@1"]
 }
 
@@ -40,10 +41,10 @@ test "a close in between gives a detach and a plain attach" {
 test "a replug takes its place among the attaches by when it came back" {
   var manager = Manager.new(replugs, has: ["pen@1", "disk@3"])
   manager.play(
-    attach("mouse@2", 0)
+    attach_at("mouse@2", 0)
       + flaps("pen@1", :detach, [10, 30])
-      + attach("cam@4", 20)
-      + detach("disk@3", 40)
+      + attach_at("cam@4", 20)
+      + detach_at("disk@3", 40)
   )
 
   expect manager.finish()
@@ -53,9 +54,9 @@ test "a replug takes its place among the attaches by when it came back" {
 test "the plain close after an overflow reports a replug" {
   var manager = Manager.new(Options { ..replugs, capacity: 1 }, has: ["pen@1"])
   manager.play(flaps("pen@1", :detach, [0, 10]))
-  expect manager.play(attach("mouse@2", 20)) fails :overflow
+  expect manager.play(attach_at("mouse@2", 20)) fails :overflow
   manager.close()
-  manager.play(attach("mouse@2", 20))
+  manager.play(attach_at("mouse@2", 20))
   expect manager.finish() == ["close: replug pen@1", "120: attach mouse@2"]
 }
 
@@ -68,22 +69,24 @@ test "a device that has settled by the close is replugged then, and forgotten" {
 
 test "a refused detach is behind no replug" {
   var manager = Manager.new(Options { ..replugs, capacity: 1 }, has: ["pen@1", "hub@2"])
-  manager.play(attach("hub@2", 0))
-  expect manager.play(detach("pen@1", 10)) fails :overflow
-  manager.play(attach("pen@1", 200))
+  manager.play(attach_at("hub@2", 0))
+  expect manager.play(detach_at("pen@1", 10)) fails :overflow
+  manager.play(attach_at("pen@1", 200))
   expect manager.finish() == []
 }
 
 test "a device isn't replugged for the detach of one that had its room before" {
   options = Options { ..each(replugs, held_replugs), capacity: 1 }
   var manager = Manager.new(options, has: ["pen@1", "hub@2"])
-  manager.play(detach("pen@1", 0) + attach("hub@2", 1000))
+  manager.play(detach_at("pen@1", 0) + attach_at("hub@2", 1000))
   expect manager.finish() == ["100: detach pen@1"]
 }
 
 test "a held device's replug waits for its release, however many closes pass" {
   var manager = Manager.new(held_replugs, has: ["pen@1"])
-  manager.play(flaps("pen@1", :detach, [0, 30]) + attach("mouse@2", 200) + attach("pen@1", 400))
+  manager.play(
+    flaps("pen@1", :detach, [0, 30]) + attach_at("mouse@2", 200) + attach_at("pen@1", 400)
+  )
   expect manager.finish() == ["300: attach mouse@2", "900: replug pen@1"]
 }
 
@@ -98,7 +101,7 @@ test "a plain close reports the replug of a held device" {
 test "a device that's remembered after its replug needs a new detach for another" {
   var manager = Manager.new(Options { ..held_replugs, longest_hold: 50ms }, has: ["pen@1"])
   manager.play(
-    flaps("pen@1", :detach, [0, 30]) + attach("pen@1", 200) + flaps("pen@1", :detach, [400, 410])
+    flaps("pen@1", :detach, [0, 30]) + attach_at("pen@1", 200) + flaps("pen@1", :detach, [400, 410])
   )
 
   expect manager.finish() == ["100: replug pen@1", "500: replug pen@1"]
@@ -133,7 +136,7 @@ test "after a reset, either close replugs a hub before its devices" {
 
 test "detaches keep the order of their devices' earliest events" {
   var manager = Manager.new(replugs, has: ["hub@1", "pen@11"])
-  manager.play(hub_reset() + detach("hub@1", 70) + detach("pen@11", 71))
+  manager.play(hub_reset() + detach_at("hub@1", 70) + detach_at("pen@11", 71))
   expect manager.finish() == ["100: detach pen@11", "100: detach hub@1"]
 }
 
@@ -143,7 +146,7 @@ test "only the first attach after a device's latest detach gives it its place" {
     flaps("mouse@12", :attach, [0, 20, 60])
       + flaps("pen@11", :detach, [5, 10, 21, 50])
       + flaps("hub@1", :detach, [22, 40])
-      + attach("hub@1", 70)
+      + attach_at("hub@1", 70)
   )
 
   expect manager.finish() == ["100: replug hub@1", "100: replug pen@11", "100: attach mouse@12"]
@@ -151,7 +154,7 @@ test "only the first attach after a device's latest detach gives it its place" {
 
 test "the order of coming back lasts through a hold, and the held devices keep their own" {
   var manager = Manager.new(held_replugs, has: ["hub@1", "pen@11"])
-  manager.play(detach("pen@11", 0) + flaps("hub@1", :detach, [1, 30]) + attach("pen@11", 30))
+  manager.play(detach_at("pen@11", 0) + flaps("hub@1", :detach, [1, 30]) + attach_at("pen@11", 30))
   manager.wait_until(100)
   expect manager.heard == [] and manager.held() == ["pen@11", "hub@1"]
   label = each("530", "close")
@@ -162,7 +165,7 @@ test "the order of coming back lasts through a hold, and the held devices keep t
 test "unmarked attaches are in the order of coming back too, but only if the option is on" {
   report_replugs = each(true, false)
   var manager = Manager.new(Options { report_replugs })
-  manager.play(flaps("disk@2", :attach, [0, 20, 30]) + attach("cam@3", 10))
+  manager.play(flaps("disk@2", :attach, [0, 20, 30]) + attach_at("cam@3", 10))
   (first, second) = if report_replugs { ("cam@3", "disk@2") } else { ("disk@2", "cam@3") }
   expect manager.finish() == ["100: attach {first}", "100: attach {second}"]
 }
@@ -179,13 +182,13 @@ test "the order of coming back is that of recording, whatever the times" {
 test "an attach that a close has dealt with gives a remembered device no place" {
   var manager = Manager.new(held_replugs)
   manager.turns_down = ["pen@11"]
-  manager.play(attach("pen@11", 0) + attach("hub@1", 200) + attach("pen@11", 210))
+  manager.play(attach_at("pen@11", 0) + attach_at("hub@1", 200) + attach_at("pen@11", 210))
   expect manager.finish() == ["100: attach pen@11", "300: attach hub@1", "300: attach pen@11"]
 }
 
 test "a hub that bounces follows a device that the bus doesn't bring back after it" {
   var manager = Manager.new(replugs)
-  manager.play(flaps("hub@1", :attach, [0, 10, 20]) + attach("pen@11", 5))
+  manager.play(flaps("hub@1", :attach, [0, 10, 20]) + attach_at("pen@11", 5))
   expect manager.finish() == ["100: attach pen@11", "100: attach hub@1"]
 }
 
@@ -193,14 +196,14 @@ test "a hub's reset keeps both orders through closes that forget another device"
   options = Options { ..replugs, settle_time: 500ms }
   var manager = Manager.new(options, has: ["hub@1", "pen@11", "cam@12"])
   manager.play(
-    attach("mouse@2", 0)
+    attach_at("mouse@2", 0)
       + flaps("pen@11", :detach, [200, 250])
       + flaps("cam@12", :detach, [201, 240])
       + flaps("hub@1", :detach, [202, 230])
   )
 
   for ms in [300, 500] {
-    expect manager.coalescer.deadline == at(ms)
+    expect manager.coalescer.deadline == at(1ms * ms)
     manager.wait_until(ms)
     expect manager.held() == ["pen@11", "cam@12", "hub@1"]
   }
@@ -212,7 +215,7 @@ test "a hub's reset keeps both orders through closes that forget another device"
 test "repeated attaches put off a replug only until the longest hold runs out" {
   options = Options { ..replugs, settle_time: 500ms, longest_hold: 1s }
   var manager = Manager.new(options, has: ["pen@1"])
-  manager.play(detach("pen@1", 0) + [30, 430, 830, 1230].flat_map(ms => attach("pen@1", ms)))
+  manager.play(detach_at("pen@1", 0) + [30, 430, 830, 1230].flat_map(ms => attach_at("pen@1", ms)))
   expect manager.finish() == ["1030: replug pen@1"]
 }
 
@@ -220,8 +223,8 @@ test "the plain close after an overflow replugs a held hub before its devices" {
   options = Options { ..replugs, settle_time: 500ms, capacity: 2 }
   var manager = Manager.new(options, has: ["hub@1", "pen@11"])
   manager.play(hub_reset())
-  expect manager.play(attach("mouse@2", 200)) fails :overflow
+  expect manager.play(attach_at("mouse@2", 200)) fails :overflow
   manager.close()
-  manager.play(attach("mouse@2", 200))
+  manager.play(attach_at("mouse@2", 200))
   expect manager.finish() == ["close: replug hub@1", "close: replug pen@11", "300: attach mouse@2"]
 }

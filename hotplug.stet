@@ -7,7 +7,7 @@ pub module
 must not panic
 
 import sha256
-import ./arrivals { Arrivals }
+import ./comebacks { Comebacks }
 import ./device_table { DeviceTable }
 import ./line { Line }
 
@@ -80,7 +80,7 @@ pub type Coalescer {
   detached: List<Bool>,
   // The devices that are waiting with an attach, in the order that they last came back. It's empty
   // unless replugs are reported.
-  arrivals: Arrivals,
+  comeback_order: Comebacks,
   window: Duration,
   settle_time: Duration,
   longest_hold: Duration,
@@ -106,12 +106,12 @@ pub type Coalescer {
   }
   claim if @report_replugs {
     @detached.size == @devices.capacity()
-      and @arrivals.capacity() == @devices.capacity()
-      and @arrivals.size == @devices.size
+      and @comeback_order.capacity() == @devices.capacity()
+      and @comeback_order.size == @devices.size
   }
   claim if @report_replugs {
     every index in 0..@devices.size {
-      (@arrivals.ticket(index) is not none)
+      (@comeback_order.ticket(index) is not none)
         == (@devices.state_at(index) and (@settle_time <= 0s or @line.position(index) is not none))
     }
   }
@@ -132,7 +132,7 @@ pub fn Coalescer.new(key: secret [u8; 32], options: Options = Options {}) -> Coa
     timings: List.filled(room, Timing { latest: MonotonicTime.distant_past() }),
     line: Line.new(u32(room)),
     detached: List.filled(replug_room, false),
-    arrivals: Arrivals.new(u32(replug_room)),
+    comeback_order: Comebacks.new(u32(replug_room)),
     window: options.window,
     settle_time: options.settle_time,
     longest_hold: options.longest_hold,
@@ -261,8 +261,12 @@ pub inline fn Coalescer.record(
   if @report_replugs {
     edit has_detached = @detached[slot.index]
     has_detached = action is :detach or (slot.previous is not none and has_detached)
-    if slot.previous is none { @arrivals.add() }
-    if action is :attach { @arrivals.arrive(slot.index) } else { @arrivals.leave(slot.index) }
+    if slot.previous is none { @comeback_order.add() }
+    if action is :attach {
+      @comeback_order.come_back(slot.index)
+    } else {
+      @comeback_order.leave(slot.index)
+    }
   }
 
   // Later events don't move the deadline, or a loose cable could hold back every other device.
@@ -302,7 +306,7 @@ pub fn Coalescer.held_devices(self) -> List<Device> {
 }
 
 // Ends the window, and returns its net changes. Detaches come first, so that a port is free before
-// another device arrives on it. Each kind is in the order that its devices were first seen. But
+// another device attaches to it. Each kind is in the order that its devices were first seen. But
 // with replugs on, the attaches, marked or not, are in the order that their devices last came back.
 //
 // It releases and forgets every device, so with holding on, it's for an overflow or a shutdown.
@@ -337,7 +341,7 @@ pub fn Coalescer.close(edit self, was_attached: fn(Device) -> Bool) -> List<Chan
 
   @devices.clear()
   @line.clear()
-  @arrivals.clear()
+  @comeback_order.clear()
   @is_open = false
   @deadline = none
 
@@ -527,7 +531,7 @@ fn Coalescer.ready_comebacks(self, now: MonotonicTime?) -> List<Comeback> {
   }
 
   var ready = List<Comeback>()
-  order = @arrivals.in_order()
+  order = @comeback_order.in_order()
   for done, index in order {
     invariant every one in ready {
       @is_ready_to_attach(one.device, now)
@@ -660,7 +664,7 @@ fn Coalescer.start_again(edit self, kept: [Remembered], now: MonotonicTime) {
   claim @is_due_when_time_runs_out(now)
 
   if @report_replugs {
-    @arrivals.renumber(kept.map(one => if one.timing.held_since is none {
+    @comeback_order.renumber(kept.map(one => if one.timing.held_since is none {
       none
     } else {
       some(one.index)
@@ -820,7 +824,7 @@ pub spec fn Coalescer.comeback(self, serial: [u8], port: u64) -> Int? {
   claim (result is not none)
     == (@options().report_replugs and @last_action(serial, port) == some(Action.attach))
 
-  if @report_replugs { @arrivals.ticket(try @devices.index_of(serial, port)) } else { none }
+  if @report_replugs { @comeback_order.ticket(try @devices.index_of(serial, port)) } else { none }
 }
 
 pub spec fn Coalescer.came_back_before(self, a: Device, b: Device) -> Bool {

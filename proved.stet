@@ -54,17 +54,17 @@ pub fn replay_coalesced(
       }
     }
 
-    if coalescer.is_due(event.time) { catch_up(edit coalescer, edit attached) }
+    if coalescer.is_due(event.time) { close_and_apply(edit coalescer, edit attached) }
     coalescer.record(
       event.action, event.device.serial, event.device.port, event.time,
     ) catch refusal {
       if refusal is :serial_too_long { continue }
-      catch_up(edit coalescer, edit attached)
+      close_and_apply(edit coalescer, edit attached)
       coalescer.record(event.action, event.device.serial, event.device.port, event.time)
     }
   }
 
-  catch_up(edit coalescer, edit attached)
+  close_and_apply(edit coalescer, edit attached)
   attached
 }
 
@@ -130,12 +130,12 @@ pub fn coalesce_window(
     }
   }
 
-  // By the time that the manager hears of an arrival, it has heard of every device that really
+  // By the time that the manager hears of an attach, it has heard of every device that really
   // went.
   claim if succeeds {
-    every j, arrival in result {
+    every j, heard in result {
       every i, event in events {
-        if arrival.action is :attach
+        if heard.action is :attach
             and event.action is :detach
             and is_last_for_device(events, i, events.size)
             and previous.has(event.device) {
@@ -244,15 +244,15 @@ pub fn timed_changes(
   // A device that stays held isn't mentioned.
   claim every change in result { not coalescer.is_held(change.device) }
 
-  // By the time that the manager hears of an arrival, it has heard of every device that really
-  // went, except those that are held. None of those was on the arrival's port.
-  claim every j, arrival in result {
+  // By the time that the manager hears of an attach, it has heard of every device that really
+  // went, except those that are held. None of those was on the attach's port.
+  claim every j, heard in result {
     every gone: Device {
-      if arrival.action is :attach
+      if heard.action is :attach
           and attached.has(gone)
           and not will_be_attached(old coalescer, attached, gone) {
         result[..j].has(Change { action: :detach, device: gone })
-          or (coalescer.is_held(gone) and gone.port != arrival.device.port)
+          or (coalescer.is_held(gone) and gone.port != heard.device.port)
       }
     }
   }
@@ -311,11 +311,11 @@ pub fn replay_with_holds(
       }
     }
 
-    catch_up_at_each(edit coalescer, edit attached, closes[i])
+    close_and_apply_at_each(edit coalescer, edit attached, closes[i])
     record_or_make_room(edit coalescer, edit attached, event)
   }
 
-  catch_up_at(edit coalescer, edit attached, last_close)
+  close_and_apply_at(edit coalescer, edit attached, last_close)
   attached
 }
 
@@ -457,7 +457,7 @@ pub fn run_and_close(
         came_back.retain((device, _) => held.has(device))
       }
       :close => {
-        catch_up(edit coalescer, edit attached)
+        close_and_apply(edit coalescer, edit attached)
         came_back.clear()
       }
     }
@@ -535,7 +535,7 @@ fn wait_until(
 }
 
 // Closes the window, and applies its changes.
-fn catch_up(edit coalescer: Coalescer, edit attached: Set<Device>) {
+fn close_and_apply(edit coalescer: Coalescer, edit attached: Set<Device>) {
   claim coalescer.is_empty() and coalescer.options() == (old coalescer).options()
   claim every device: Device {
     attached.has(device) == will_be_attached(old coalescer, old attached, device)
@@ -545,7 +545,7 @@ fn catch_up(edit coalescer: Coalescer, edit attached: Set<Device>) {
   apply(edit attached, changes)
 }
 
-fn catch_up_at(edit coalescer: Coalescer, edit attached: Set<Device>, now: MonotonicTime) {
+fn close_and_apply_at(edit coalescer: Coalescer, edit attached: Set<Device>, now: MonotonicTime) {
   claim coalescer.options() == (old coalescer).options()
   claim is_only_delayed(old coalescer, old attached, coalescer, attached)
   claim every device: Device {
@@ -556,18 +556,22 @@ fn catch_up_at(edit coalescer: Coalescer, edit attached: Set<Device>, now: Monot
   apply(edit attached, changes)
 }
 
-fn catch_up_at_each(edit coalescer: Coalescer, edit attached: Set<Device>, times: [MonotonicTime]) {
+fn close_and_apply_at_each(
+  edit coalescer: Coalescer,
+  edit attached: Set<Device>,
+  times: [MonotonicTime],
+) {
   claim coalescer.options() == (old coalescer).options()
   claim is_only_delayed(old coalescer, old attached, coalescer, attached)
 
-  for now in times { catch_up_at(edit coalescer, edit attached, now) }
+  for now in times { close_and_apply_at(edit coalescer, edit attached, now) }
 }
 
 // Handles refusals as README.md says to.
 inline fn record_or_make_room(edit coalescer: Coalescer, edit attached: Set<Device>, event: Event) {
   coalescer.record(event.action, event.device.serial, event.device.port, event.time) catch refusal {
     if refusal is :serial_too_long { return }
-    catch_up(edit coalescer, edit attached)
+    close_and_apply(edit coalescer, edit attached)
     coalescer.record(event.action, event.device.serial, event.device.port, event.time)
   }
 }

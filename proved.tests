@@ -57,7 +57,7 @@ test "a replay with holds leaves out only the devices that haven't settled" {
     == devices(expected.words().map(word => copy word))
 }
 
-test "a timed close mentions a held departure only when its port is taken" {
+test "a timed close mentions a held detach only when its port is taken" {
   var coalescer = Coalescer.new([0; 32], Options { settle_time: 500ms })
   for action in [Action.attach, :detach] { coalescer.record(action, "pen", 1, at(0ms)) }
   expect timed_changes(edit coalescer, devices(["pen"]), at(100ms)) == []

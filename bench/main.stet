@@ -48,12 +48,12 @@ fn measure(load: Load) {
 }
 
 // The manager has the first half of the devices, and they all flap and leave. Then the second half
-// arrive on the same ports, which releases the first half's detaches.
+// attach on the same ports, which releases the first half's detaches.
 fn measure_holding(load: Load) {
   half = load.devices / 2
   devices = devices_of(load, ports: half)
-  (leaving, arriving) = (devices[..half], devices[half..])
-  first_arrival = half.zero_pad(load.serial_size).into_bytes()
+  (leaving, newcomers) = (devices[..half], devices[half..])
+  first_newcomer = half.zero_pad(load.serial_size).into_bytes()
   options = Options {
     capacity: load.devices,
     max_serial_size: load.serial_size,
@@ -71,12 +71,12 @@ fn measure_holding(load: Load) {
     if not coalescer.close_at(start + 100ms, _ => true).is_empty() { panic("a hold was missed") }
     if coalescer.held_devices() != leaving { panic("the wrong devices are held") }
 
-    for device in arriving {
+    for device in newcomers {
       coalescer.record(:attach, device.serial, device.port, start + 200ms)
     }
 
     recorded = Clock.monotonic()
-    changes = coalescer.close_at(start + 300ms, device => device.serial < first_arrival)
+    changes = coalescer.close_at(start + 300ms, device => device.serial < first_newcomer)
     closing += Clock.monotonic() - recorded
     if changes.map(change => change.device) != devices { panic("the wrong devices changed") }
 

@@ -7,7 +7,7 @@ data BusEvent { after: Duration, action: Action, serial: Text, port: u64 }
 
 type Manager { attached: Set<Device> = Set() }
 
-fn Manager.catch_up(edit self, edit coalescer: Coalescer) {
+fn Manager.close_and_apply(edit self, edit coalescer: Coalescer) {
   for change in coalescer.close(device => @attached.has(device)) {
     device = change.device
     match change.action {
@@ -21,12 +21,12 @@ fn Manager.catch_up(edit self, edit coalescer: Coalescer) {
 }
 
 fn Manager.handle(edit self, edit coalescer: Coalescer, event: BusEvent, now: MonotonicTime) {
-  if coalescer.is_due(now) { @catch_up(edit coalescer) }
+  if coalescer.is_due(now) { @close_and_apply(edit coalescer) }
   coalescer.record(event.action, event.serial, event.port, now) catch refusal {
     match refusal {
       :overflow => {
         // Ending the window early makes room, so no event is lost.
-        @catch_up(edit coalescer)
+        @close_and_apply(edit coalescer)
         coalescer.record(event.action, event.serial, event.port, now)
       }
       // One hostile device mustn't stop the manager from hearing of the others.
@@ -68,6 +68,6 @@ fn main() {
   // These times are made up, so none passes while changes are applied. A real manager has to wait
   // for deadlines, and read the clock again after each close, as the loop in README.md does.
   for event in events { manager.handle(edit coalescer, event, start + event.after) }
-  manager.catch_up(edit coalescer)
+  manager.close_and_apply(edit coalescer)
   Console.print("{events.size} raw events left {manager.attached.size} devices attached")
 }

@@ -19,7 +19,7 @@ test "no event is lost when every window overflows" {
   now = Clock.monotonic()
   with Console = edit stdout {
     for event in bus_events() { manager.handle(edit coalescer, event, now) }
-    manager.catch_up(edit coalescer)
+    manager.close_and_apply(edit coalescer)
   }
 
   expect manager.attached.map(device => device.port).sorted() == [1, 11]
@@ -35,7 +35,7 @@ test "a serial number that's too long doesn't stop the manager" {
       manager.handle(edit coalescer, event, now)
     }
 
-    manager.catch_up(edit coalescer)
+    manager.close_and_apply(edit coalescer)
   }
 
   expect stdout.out.utf8_lossy().lines() == ["attach hub on port 0", "attach pen on port 2"]
@@ -64,7 +64,7 @@ test "whatever the bus sends, the manager ends up with every device whose serial
       if action is :attach and size <= 2 { expected.add(device) }
     }
 
-    manager.catch_up(edit coalescer)
+    manager.close_and_apply(edit coalescer)
   }
 
   expect manager.attached == expected

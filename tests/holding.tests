@@ -130,7 +130,7 @@ test "a device that takes too long to settle is released, and can be held again"
   expect manager.finish() == ["100: attach pen@1", "2300: detach pen@1", "3500: attach pen@1"]
 }
 
-test "a swap releases the held departure from its own port, and no other" {
+test "a swap releases the held detach from its own port, and no other" {
   var manager = Manager.new(has: ["A@1", "C@2"])
   manager.play(
     flaps("A@1", :detach, [0, 10, 20]) + flaps("C@2", :detach, [30, 40, 50]) + attach_at("B@1", 200)

@@ -135,9 +135,9 @@ fn Model.close_at(edit self, now: Int, attached: Set<Device>) -> List<Change> {
     }
   }
 
-  for arrival in @changes(:attach, attached) {
+  for change in @changes(:attach, attached) {
     for event in latest {
-      if event.action is :detach and event.device.port == arrival.device.port {
+      if event.action is :detach and event.device.port == change.device.port {
         _ = @holds.swap_remove(event.device)
       }
     }
@@ -202,7 +202,7 @@ fn Run.hear(edit self, changes: [Change]) {
   for change in changes {
     expect not held.has(change.device)
 
-    // An arrival never comes before a departure, unless that's held and is from another port.
+    // An attach never comes before a detach, unless that's held and is from another port.
     if change.action is :attach {
       for gone in @attached.difference(@raw) {
         expect held.has(gone) and gone.port != change.device.port
@@ -217,8 +217,8 @@ fn Run.hear(edit self, changes: [Change]) {
 
   // A hub that the bus brought back before its devices is never reported after them.
   if @model.settings.report_replugs {
-    arrivals = changes.filter(change => change.action is :attach)
-    expect arrivals.filter_map(change => @brought_back.find(change.device)).is_sorted()
+    attaches = changes.filter(change => change.action is :attach)
+    expect attaches.filter_map(change => @brought_back.find(change.device)).is_sorted()
   }
 
   @brought_back.retain(device => held.has(device))

@@ -68,7 +68,7 @@ fn compare(
       :close => {
         changes = coalescer.close(device => managed.has(device))
         for change in changes {
-          // An arrival never finds its port held by a device that has gone.
+          // An attach never finds its port held by a device that has gone.
           if change.action is :attach { expect model.attached.has_all(managed) }
           apply(edit managed, change.action, change.device)
         }

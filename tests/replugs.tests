@@ -115,7 +115,7 @@ test "a detach that was reported gives no replug, even if the manager has the de
   expect manager.finish() == ["100: detach pen@1"]
 }
 
-test "a replug releases the held departure from its port" {
+test "a replug releases the held detach from its port" {
   var manager = Manager.new(held_replugs, has: ["A@1", "B@1"])
   manager.play(flaps("A@1", :detach, [0, 10]) + flaps("B@1", :detach, [450, 460, 470]))
   expect manager.finish() == ["550: detach B@1", "550: replug A@1"]

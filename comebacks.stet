@@ -1,11 +1,11 @@
-// Keeps some of a table's entries in the order that they arrived. One can leave from anywhere, and
-// arrive again at the back, in constant time.
+// Keeps some of a table's entries in the order that their devices came back. One can leave from
+// anywhere, and come back behind the others, in constant time.
 //
-// They're linked in a ring. Numbering the arrivals would be simpler, but a count can run out.
+// They're linked in a ring. Numbering the comebacks would be simpler, but a count can run out.
 
 must not panic
 
-// One more than an entry's index. Node 0 stands before the first arrival, and after the last.
+// One more than an entry's index. Node 0 stands before the first entry, and after the last.
 type Node = u32
 
 // An entry that's out of the ring links to itself.
@@ -14,7 +14,7 @@ data Links { previous: Node, next: Node }
 // Tickets go up along the ring. Only proofs have them, so they never run out.
 spec data Ticket { number: Int }
 
-pub type Arrivals {
+pub type Comebacks {
   links: List<Links>,
   tickets: ProofOnly<List<Ticket>>,
   pub readonly size: Size = 0,
@@ -23,18 +23,18 @@ pub type Arrivals {
   claim is_ring(@links, @size)
   claim is_in_ticket_order(@links, @tickets, @size)
 
-// Allocates all the memory that arriving and leaving will need.
-pub fn Arrivals.new(capacity: u32) -> Arrivals {
+// Allocates all the memory that coming back and leaving will need.
+pub fn Comebacks.new(capacity: u32) -> Comebacks {
   claim result.size == 0 and result.capacity() == capacity
 
-  Arrivals {
+  Comebacks {
     links: List.filled(Int(capacity) + 1, Links { previous: 0, next: 0 }),
     tickets: proof_only(range_list(0, capacity + 1).map(_ => Ticket { number: 0 })),
   }
 }
 
-// Adds the table's next entry, which hasn't arrived yet.
-pub fn Arrivals.add(edit self) {
+// Adds the table's next entry, which hasn't come back yet.
+pub fn Comebacks.add(edit self) {
   require @size < @capacity()
   claim @size == old @size + 1 and @capacity() == (old self).capacity()
   claim every index: Int { @ticket(index) == (old self).ticket(index) }
@@ -43,15 +43,15 @@ pub fn Arrivals.add(edit self) {
   @links[@size] = Links { previous: Node(@size), next: Node(@size) }
 }
 
-// Puts an entry behind the others. One that has arrived already keeps its place.
-pub fn Arrivals.arrive(edit self, index: Size) {
+// Puts an entry behind the others. One that has come back already stays where it is.
+pub fn Comebacks.come_back(edit self, index: Size) {
   require index < @size
   claim @size == old @size and @capacity() == (old self).capacity()
   claim @ticket(index) is not none
   claim every other: Int {
     if (old self).ticket(other) is some(ticket) {
       @ticket(other) == some(ticket)
-        and ((old self).ticket(index) is not none or @is_ahead(other, index))
+        and ((old self).ticket(index) is not none or @came_back_before(other, index))
     } else {
       other == index or @ticket(other) is none
     }
@@ -69,7 +69,7 @@ pub fn Arrivals.arrive(edit self, index: Size) {
   )
 }
 
-pub fn Arrivals.leave(edit self, index: Size) {
+pub fn Comebacks.leave(edit self, index: Size) {
   require index < @size
   claim @size == old @size and @capacity() == (old self).capacity()
   claim @ticket(index) is none
@@ -82,30 +82,30 @@ pub fn Arrivals.leave(edit self, index: Size) {
   @links[node] = Links { previous: node, next: node }
 }
 
-pub fn Arrivals.clear(edit self) {
+pub fn Comebacks.clear(edit self) {
   claim @size == 0 and @capacity() == (old self).capacity()
 
   @links[0] = Links { previous: 0, next: 0 }
   @size = 0
 }
 
-// The indexes of the entries that have arrived, from the first to the last.
-pub fn Arrivals.in_order(self) -> List<Size> {
+// The indexes of the entries that have come back, from the first to the last.
+pub fn Comebacks.in_order(self) -> List<Size> {
   claim every index in result { @ticket(index) is not none }
   claim every index in 0..@size { @ticket(index) is none or result.has(index) }
   claim every j, later in result {
-    every earlier in result[..j] { @is_ahead(earlier, later) }
+    every earlier in result[..j] { @came_back_before(earlier, later) }
   }
 
   var indexes = List<Size>(), node = @links[0].next
   while node != 0 {
     invariant is_in_ring(@links, @size, node)
     invariant every index in indexes {
-      @ticket(index) is not none and (node == 0 or @is_ahead(index, node - 1))
+      @ticket(index) is not none and (node == 0 or @came_back_before(index, node - 1))
     }
 
     invariant every index in 0..@size {
-      if @ticket(index) is not none and (node == 0 or @is_ahead(index, node - 1)) {
+      if @ticket(index) is not none and (node == 0 or @came_back_before(index, node - 1)) {
         indexes.has(index)
       }
     }
@@ -124,8 +124,8 @@ pub fn Arrivals.in_order(self) -> List<Size> {
 }
 
 // Follows a table that has been filled afresh. For each of its entries, `sources` has the index
-// that it used to have, or none if it's to lose its place.
-pub fn Arrivals.renumber(edit self, sources: [u32?]) {
+// that it used to have, or none if it's to leave.
+pub fn Comebacks.renumber(edit self, sources: [u32?]) {
   require sources.size <= @size
   proved require every source in sources { source is not some(index) or index < @size }
   proved require every j in 0..sources.size {
@@ -158,20 +158,20 @@ pub fn Arrivals.renumber(edit self, sources: [u32?]) {
       (@ticket(i) is not none) == (sources[i] is some(source) and order[..done].has(source))
     }
 
-    // The entries arrive again in their old order, so each goes behind just those that it was
+    // The entries come back in their old order, so each goes behind just those that it was
     // behind.
     invariant @keeps_order_of(old self, sources)
 
-    if targets[was] is some(index) { @arrive(index) }
+    if targets[was] is some(index) { @come_back(index) }
   }
 }
 
-pub fn Arrivals.capacity(self) -> Int { @links.size - 1 }
+pub fn Comebacks.capacity(self) -> Int { @links.size - 1 }
 
 // The claims above are written in terms of these definitions, which are never compiled.
 
-// A number that's greater the later an entry arrived, or none if it hasn't, or has left.
-pub spec fn Arrivals.ticket(self, index: Int) -> Int? {
+// A number that's greater the later an entry came back, or none if it hasn't, or has left.
+pub spec fn Comebacks.ticket(self, index: Int) -> Int? {
   if index >= 0 and is_in_ring(@links, @size, index + 1) {
     @tickets[index + 1].number
   } else {
@@ -179,15 +179,15 @@ pub spec fn Arrivals.ticket(self, index: Int) -> Int? {
   }
 }
 
-pub spec fn Arrivals.is_ahead(self, a: Int, b: Int) -> Bool {
+pub spec fn Comebacks.came_back_before(self, a: Int, b: Int) -> Bool {
   @ticket(a) is some(first) and @ticket(b) is some(second) and first < second
 }
 
-pub spec fn Arrivals.keeps_order_of(self, before: Arrivals, sources: [u32?]) -> Bool {
+pub spec fn Comebacks.keeps_order_of(self, before: Comebacks, sources: [u32?]) -> Bool {
   every i, first in sources {
     every j, second in sources {
-      if @is_ahead(i, j) {
-        first is some(a) and second is some(b) and before.is_ahead(a, b)
+      if @came_back_before(i, j) {
+        first is some(a) and second is some(b) and before.came_back_before(a, b)
       }
     }
   }

@@ -1,0 +1,224 @@
+// The terms that the coalescer's claims are written in, which importers' claims can use too. None
+// of them is ever compiled. They're here to check the code, so they don't share its functions.
+
+part of hotplug
+
+// The window.
+
+pub spec fn Coalescer.options(self) -> Options {
+  Options {
+    window: @window,
+    capacity: @devices.capacity(),
+    max_serial_size: @devices.max_serial_size,
+    settle_time: @settle_time,
+    longest_hold: @longest_hold,
+    report_replugs: @report_replugs,
+  }
+}
+
+spec fn Coalescer.hash_key(self) -> [u8] { @devices.hash_key() }
+
+pub spec fn Coalescer.is_empty(self) -> Bool {
+  @device_count() == 0
+    and @remembered_count() == 0
+    and @deadline is none
+    and every device: Device { @remembered_action(device.serial, device.port) is none }
+}
+
+pub spec fn Coalescer.has_open_window(self) -> Bool { @is_open }
+
+// How many different devices take up room, whether or not they're waiting.
+pub spec fn Coalescer.remembered_count(self) -> Int { @devices.size }
+
+// How many different devices are waiting.
+pub spec fn Coalescer.device_count(self) -> Int { @waiting_count() }
+
+// A device's latest event, or none if it has had none or has been forgotten.
+pub spec fn Coalescer.remembered_action(self, serial: [u8], port: u64) -> Action? {
+  action_for(try @devices.state_of(serial, port))
+}
+
+// A device's latest event if it's waiting, which is to say that no close has dealt with that event.
+pub spec fn Coalescer.last_action(self, serial: [u8], port: u64) -> Action? {
+  if @position(serial, port) is none { none } else { @remembered_action(serial, port) }
+}
+
+// How many devices have been waiting longer than this one, or none if it isn't waiting.
+pub spec fn Coalescer.position(self, serial: [u8], port: u64) -> Int? {
+  claim if result is not none { @remembered_action(serial, port) is not none }
+  claim if result is some(at) { 0 <= at < @device_count() }
+
+  index = try @devices.index_of(serial, port)
+  if @settle_time > 0s { @line.position(index) } else { index }
+}
+
+pub spec fn Coalescer.was_seen_before(self, a: Device, b: Device) -> Bool {
+  @position(a.serial, a.port) is some(first)
+    and @position(b.serial, b.port) is some(second)
+    and first < second
+}
+
+// Whether a change is the latest event of a device that's waiting, and tells the manager something.
+pub spec fn Coalescer.is_news(self, change: Change, was_attached: Bool) -> Bool {
+  (serial, port) = (change.device.serial, change.device.port)
+  @last_action(serial, port) == some(change.action)
+    and if change.is_replug {
+      change.action is :attach and was_attached and @has_detached(serial, port)
+    } else {
+      was_attached == (change.action is :detach)
+    }
+}
+
+// Detaches come before attaches, and each kind is in the order that its devices were first seen.
+// But with replugs on, attaches are in the order that their devices last came back.
+pub spec fn Coalescer.are_in_order(self, changes: [Change]) -> Bool {
+  every j, later in changes {
+    every earlier in changes[..j] {
+      if earlier.action != later.action {
+        earlier.action is :detach
+      } else if @report_replugs and later.action is :attach {
+        @came_back_before(earlier.device, later.device)
+      } else {
+        @was_seen_before(earlier.device, later.device)
+      }
+    }
+  }
+}
+
+spec fn Coalescer.is_before(self, device: Device, place: Int) -> Bool {
+  @position(device.serial, device.port) is some(at) and at < place
+}
+
+// Holding.
+
+// It's none unless holding is on, and the device is remembered.
+pub spec fn Coalescer.timing(self, serial: [u8], port: u64) -> Timing? {
+  if @settle_time > 0s { @timings[try @devices.index_of(serial, port)] } else { none }
+}
+
+pub spec fn Coalescer.latest_time(self, serial: [u8], port: u64) -> MonotonicTime? {
+  (try @timing(serial, port)).latest
+}
+
+pub spec fn Coalescer.held_since(self, serial: [u8], port: u64) -> MonotonicTime? {
+  (try @timing(serial, port)).held_since
+}
+
+pub spec fn Coalescer.is_held(self, device: Device) -> Bool {
+  @held_since(device.serial, device.port) is not none
+}
+
+// Whether an event would reverse a device's previous one, less than the settle time after it.
+pub spec fn Coalescer.is_flap(
+  self,
+  action: Action,
+  serial: [u8],
+  port: u64,
+  now: MonotonicTime,
+) -> Bool {
+  @remembered_action(serial, port) != some(action)
+    and @latest_time(serial, port) is some(previous)
+    and now - previous < @settle_time
+}
+
+// Whether holding is on, and less than the settle time has passed since a device's latest event.
+pub spec fn Coalescer.is_unsettled(self, device: Device, now: MonotonicTime) -> Bool {
+  @latest_time(device.serial, device.port) is some(latest) and now - latest < @settle_time
+}
+
+// Whether a device is held, and neither its settle time nor its longest hold has passed.
+pub spec fn Coalescer.is_within_hold(self, device: Device, now: MonotonicTime) -> Bool {
+  @is_unsettled(device, now)
+    and @held_since(device.serial, device.port) is some(since)
+    and now - since < @longest_hold
+}
+
+// Whether a remembered device's settle time or longest hold runs out at `moment` or before it.
+pub spec fn Coalescer.runs_out_by(self, device: Device, moment: MonotonicTime) -> Bool {
+  (@latest_time(device.serial, device.port) is some(latest) and latest + @settle_time <= moment)
+    or (@held_since(device.serial, device.port) is some(since) and since + @longest_hold <= moment)
+}
+
+// The deadline is the first moment at which some device's time has run out, and a window's length
+// has passed since the close. There's one only if a device is remembered.
+pub spec fn Coalescer.is_due_when_time_runs_out(self, closed: MonotonicTime) -> Bool {
+  opaque
+
+  deadline = @deadline else return @is_empty()
+  deadline >= closed + @window
+    and (any device: Device { @runs_out_by(device, deadline) })
+    and every device: Device {
+      every moment: MonotonicTime {
+        if moment >= closed + @window and @runs_out_by(device, moment) { deadline <= moment }
+      }
+    }
+}
+
+// A device's place, whether or not it's waiting, or -1 if it isn't in the line.
+spec fn Coalescer.place_of(self, device: Device) -> Int {
+  index = @devices.index_of(device.serial, device.port) else return -1
+  if @settle_time > 0s { @line.place_of(index) } else { -1 }
+}
+
+spec fn Coalescer.stays_held(
+  self,
+  device: Device,
+  now: MonotonicTime,
+  taken_ports: Set<u64>,
+) -> Bool {
+  @is_within_hold(device, now)
+    and not (@remembered_action(device.serial, device.port) == some(Action.detach)
+      and taken_ports.has(device.port))
+}
+
+// Whether the table has the device where and as `one` says, and it's waiting if it's to stay held.
+// It's in a `proved require`, so if it called real code, an importer couldn't rule out panics.
+spec fn Coalescer.is_source_of(self, one: Remembered) -> Bool {
+  @devices.index_of(one.device.serial, one.device.port) is some(index)
+    and index == one.index
+    and @devices.state_at(index) == one.is_attached
+    and (one.timing.held_since is none or @line.position(index) is not none)
+}
+
+spec fn Coalescer.is_kept_as(
+  self,
+  one: Remembered,
+  now: MonotonicTime,
+  taken_ports: Set<u64>,
+) -> Bool {
+  (serial, port) = (one.device.serial, one.device.port)
+  @is_unsettled(one.device, now)
+    and @is_source_of(one)
+    and @latest_time(serial, port) == some(one.timing.latest)
+    and one.timing.held_since
+      == (if @stays_held(one.device, now, taken_ports) { @held_since(serial, port) } else { none })
+    and one.has_detached == (one.timing.held_since is not none and @has_detached(serial, port))
+}
+
+// Replugs.
+
+// Whether replugs are reported, and a device has a detach that no close has dealt with.
+pub spec fn Coalescer.has_detached(self, serial: [u8], port: u64) -> Bool {
+  @report_replugs and @devices.index_of(serial, port) is some(index) and @detached[index]
+}
+
+// A number that's greater the later a device last came back. It's none unless replugs are reported,
+// and the device is waiting with an attach.
+pub spec fn Coalescer.comeback(self, serial: [u8], port: u64) -> Int? {
+  claim (result is not none)
+    == (@options().report_replugs and @last_action(serial, port) == some(Action.attach))
+
+  if @report_replugs { @comeback_order.ticket(try @devices.index_of(serial, port)) } else { none }
+}
+
+pub spec fn Coalescer.came_back_before(self, a: Device, b: Device) -> Bool {
+  @comeback(a.serial, a.port) is some(first)
+    and @comeback(b.serial, b.port) is some(second)
+    and first < second
+}
+
+// Whether a device is waiting with an attach that a close lets go. `now` is none for a plain close.
+spec fn Coalescer.is_ready_to_attach(self, device: Device, now: MonotonicTime?) -> Bool {
+  @last_action(device.serial, device.port) == some(Action.attach)
+    and not (now is some(time) and @is_within_hold(device, time))
+}

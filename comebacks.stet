@@ -89,6 +89,20 @@ pub fn Comebacks.clear(edit self) {
   @size = 0
 }
 
+// The index of the first entry that came back, or `size` if none has.
+pub fn Comebacks.first_or_end(self) -> Size { @index_or_end(@links[0].next) }
+
+// The index of the entry that came back after this one, or `size` if none has.
+pub fn Comebacks.next_or_end(self, index: Size) -> Size {
+  require index < @size
+
+  @index_or_end(@links[index + 1].next)
+}
+
+fn Comebacks.index_or_end(self, node: Node) -> Size {
+  if node == 0 { @size } else { node - 1 }
+}
+
 // The indexes of the entries that have come back, from the first to the last.
 pub fn Comebacks.in_order(self) -> List<Size> {
   claim every index in result { @ticket(index) is not none }
@@ -178,6 +192,8 @@ pub spec fn Comebacks.ticket(self, index: Int) -> Int? {
     none
   }
 }
+
+pub spec fn Comebacks.last_ticket(self) -> Int { @tickets[@links[0].previous].number }
 
 pub spec fn Comebacks.came_back_before(self, a: Int, b: Int) -> Bool {
   @ticket(a) is some(first) and @ticket(b) is some(second) and first < second

@@ -47,5 +47,7 @@ test "any run agrees with a plain list" (steps: List<Step>) {
     }
 
     expect comebacks.in_order() == order
+    nexts = order.map(index => comebacks.next_or_end(index))
+    expect [comebacks.first_or_end()] + nexts == order + [size]
   }
 }

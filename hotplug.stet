@@ -59,9 +59,6 @@ Refusal is Shown {
 // When a device's latest event was, and when its hold began, if it's held.
 pub data Timing { latest: MonotonicTime, held_since: MonotonicTime? = none }
 
-// A device that has come back, and whether it has a detach that no close has dealt with.
-data Comeback { device: Device, has_detached: Bool }
-
 pub type Coalescer {
   devices: DeviceTable,
   // These two go by the table's indexes. They're kept apart from it so that they can be empty while
@@ -295,21 +292,9 @@ pub fn Coalescer.close(edit self, was_attached: fn(Device) -> Bool) -> List<Chan
   claim (old self).are_in_order(result)
   claim @is_empty() and @options() == (old self).options()
 
-  var attaches = if @report_replugs { @comebacks(none, was_attached) } else { List<Change>() }
-  var detaches = List<Change>()
-  for place in 0..@waiting_count() {
-    invariant detaches.all(change => change.action is :detach) and @are_in_order(detaches)
-    invariant attaches.all(change => change.action is :attach) and @are_in_order(attaches)
-    invariant every change: Change {
-      (detaches.has(change) or attaches.has(change))
-        == ((@is_before(change.device, place) or (@report_replugs and change.action is :attach))
-          and @is_news(change, was_attached(change.device)))
-    }
-
-    if @report_replugs and @is_attached_at(place) { continue }
-    change = @news_at(place, was_attached) else continue
-    if change.action is :attach { attaches.push(change) } else { detaches.push(change) }
-  }
+  if @settle_time > 0s { @release_all() }
+  attaches = @changes_of(:attach, was_attached)
+  detaches = @changes_of(:detach, was_attached)
 
   @devices.clear()
   @line.clear()
@@ -321,82 +306,75 @@ pub fn Coalescer.close(edit self, was_attached: fn(Device) -> Bool) -> List<Chan
   if detaches.is_empty() { attaches } else { detaches + attaches }
 }
 
-// The attaches that a close reports with replugs on. `now` is none for a plain close.
-fn Coalescer.comebacks(
+// Decides what every close reports, whatever the options. It takes one kind of change at a time,
+// since the attaches of a timed close can release detaches. It's inline so that each kind gets a
+// loop of its own, without the other's tests.
+inline fn Coalescer.changes_of(
   self,
-  now: MonotonicTime?,
+  action: Action,
   was_attached: fn(Device) -> Bool,
 ) -> List<Change> {
-  require @report_replugs
   claim every change: Change {
     result.has(change)
-      == (@is_ready_to_attach(change.device, now) and @is_news(change, was_attached(change.device)))
+      == (change.action == action
+        and not @is_held(change.device)
+        and @is_news(change, was_attached(change.device)))
   }
 
   claim @are_in_order(result)
 
-  var changes = List<Change>()
-  ready = @ready_comebacks(now)
-  for done, Comeback { device, has_detached } in ready {
-    invariant changes.all(change => change.action is :attach) and @are_in_order(changes)
+  var changes = List<Change>(), index = @first_or_end(action)
+  while index < @devices.size {
+    invariant index >= @devices.size or @rank(action, index) is not none
+    invariant changes.all(change => change.action == action) and @are_in_order(changes)
     invariant every change: Change {
       changes.has(change)
-        == (ready[..done].any(one => one.device == change.device)
+        == (change.action == action
+          and @is_ranked_before(change, index)
+          and not @is_held(change.device)
           and @is_news(change, was_attached(change.device)))
     }
 
-    is_replug = was_attached(device)
-    if is_replug and not has_detached { continue }
-    changes.push(Change { action: :attach, device, is_replug })
+    decreases @ranks_left(action, index)
+
+    if @action_at(index) == action and not @is_held_at(index) {
+      device = @device_at(index)
+      is_known = was_attached(device)
+      is_replug = action is :attach and is_known and @has_detached_at(index)
+      if is_replug or is_known == (action is :detach) {
+        changes.push(Change { action, device, is_replug })
+      }
+    }
+
+    index = @next_or_end(action, index)
   }
 
   changes
 }
 
-// The devices that are waiting with an attach and aren't held back, in the order that they came
-// back. This takes no closure, since claims can't prove the guards of a function that does.
-fn Coalescer.ready_comebacks(self, now: MonotonicTime?) -> List<Comeback> {
-  require @report_replugs
-  claim every one in result {
-    @is_ready_to_attach(one.device, now)
-      and one.has_detached == @has_detached(one.device.serial, one.device.port)
-  }
+// These two go through the waiting devices in the order that a close lists `action` in.
+//
+// They end at the table's size, and not with none, so that the loop's own test keeps its indexes in
+// range. Claims can't do that in a function that takes a closure, as an importer may pass any.
+fn Coalescer.first_or_end(self, action: Action) -> Size {
+  claim @is_next_after(action, -1, result)
 
-  claim every device: Device {
-    if @is_ready_to_attach(device, now) { result.any(one => one.device == device) }
-  }
+  if action is :attach and @report_replugs { return @comeback_order.first_or_end() }
+  if @settle_time > 0s { @line.first_or_end() } else { 0 }
+}
 
-  claim every j, later in result {
-    every earlier in result[..j] { @came_back_before(earlier.device, later.device) }
-  }
+fn Coalescer.next_or_end(self, action: Action, index: Size) -> Size {
+  require index < @devices.size
+  claim if @rank(action, index) is not none { @is_next_after(action, index, result) }
 
-  var ready = List<Comeback>()
-  order = @comeback_order.in_order()
-  for done, index in order {
-    invariant every one in ready {
-      @is_ready_to_attach(one.device, now)
-        and one.has_detached == @has_detached(one.device.serial, one.device.port)
-        and @devices.index_of(one.device.serial, one.device.port) is some(at)
-        and order[..done].has(at)
-    }
+  if action is :attach and @report_replugs { return @comeback_order.next_or_end(index) }
+  if @settle_time > 0s { @line.next_or_end(index) } else { index + 1 }
+}
 
-    invariant every device: Device {
-      if @is_ready_to_attach(device, now)
-          and @devices.index_of(device.serial, device.port) is some(at)
-          and order[..done].has(at) {
-        ready.any(one => one.device == device)
-      }
-    }
+fn Coalescer.action_at(self, index: Size) -> Action {
+  require index < @devices.size
 
-    invariant every j, later in ready {
-      every earlier in ready[..j] { @came_back_before(earlier.device, later.device) }
-    }
-
-    if @settle_time > 0s and now is some(time) and @keeps_hold(index, time, Set()) { continue }
-    ready.push(Comeback { device: @device_at(index), has_detached: @detached[index] })
-  }
-
-  ready
+  action_for(@devices.is_attached_at(index))
 }
 
 // How many devices have an event that no close has dealt with.
@@ -411,34 +389,16 @@ fn Coalescer.index_at(self, place: Size) -> Size {
   if @settle_time > 0s { @line.index_at(place) } else { place }
 }
 
-// What there is to tell the manager about a device that's waiting.
-fn Coalescer.news_at(self, place: Size, was_attached: fn(Device) -> Bool) -> Change? {
-  require place < @waiting_count()
+fn Coalescer.is_held_at(self, index: Size) -> Bool {
+  require index < @devices.size
 
-  change = @change_at(place)
-  is_attached = change.action is :attach
-  if is_attached != was_attached(change.device) { return change }
-  if is_attached and @has_detached_at(place) { Change { ..change, is_replug: true } } else { none }
+  @settle_time > 0s and @timings[index].held_since is not none
 }
 
-// The latest event of a device that's waiting.
-fn Coalescer.change_at(self, place: Size) -> Change {
-  require place < @waiting_count()
+fn Coalescer.has_detached_at(self, index: Size) -> Bool {
+  require index < @devices.size
 
-  index = @index_at(place)
-  Change { action: action_for(@devices.is_attached_at(index)), device: @device_at(index) }
-}
-
-fn Coalescer.is_attached_at(self, place: Size) -> Bool {
-  require place < @waiting_count()
-
-  @devices.is_attached_at(@index_at(place))
-}
-
-fn Coalescer.has_detached_at(self, place: Size) -> Bool {
-  require place < @waiting_count()
-
-  @report_replugs and @detached[@index_at(place)]
+  @report_replugs and @detached[index]
 }
 
 fn Coalescer.device_at(self, index: Size) -> Device {

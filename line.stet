@@ -61,6 +61,19 @@ pub fn Line.clear(edit self) {
   @waiting = 0
 }
 
+// The index of the first entry that's waiting, or `size` if none is.
+pub fn Line.first_or_end(self) -> Size {
+  if @waiting > 0 { @indexes[0] } else { @size }
+}
+
+// The index of the entry that's waiting behind this one, or `size` if none is.
+pub fn Line.next_or_end(self, index: Size) -> Size {
+  require index < @size
+
+  place = Int(@places[index]) + 1
+  if place < @waiting { @indexes[place] } else { @size }
+}
+
 pub fn Line.index_at(self, place: Size) -> Size {
   require place < @size
   claim result < @size and @place_of(result) == place

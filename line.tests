@@ -11,7 +11,7 @@ type Index = Int where 0 <= it < 6
 type Step = add | join(Index) | clear
 
 test "any run agrees with a plain list, and leaves every entry one place" (steps: List<Step>) {
-  var line = Line.new(6), size = 0, waiting = List<Int>()
+  var line = Line.new(6), size = 0, waiting = List<Size>()
   for step in steps {
     match step {
       :add => if size < 6 {
@@ -30,6 +30,7 @@ test "any run agrees with a plain list, and leaves every entry one place" (steps
     }
 
     expect line.indexes_in(line.waiting) == waiting
+    expect [line.first_or_end()] + waiting.map(index => line.next_or_end(index)) == waiting + [size]
     expect line.indexes_in(line.size).sorted() == List.filled_by(size, index => index)
   }
 }

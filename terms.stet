@@ -160,17 +160,6 @@ spec fn Coalescer.place_of(self, device: Device) -> Int {
   if @settle_time > 0s { @line.place_of(index) } else { -1 }
 }
 
-spec fn Coalescer.stays_held(
-  self,
-  device: Device,
-  now: MonotonicTime,
-  taken_ports: Set<u64>,
-) -> Bool {
-  @is_within_hold(device, now)
-    and not (@remembered_action(device.serial, device.port) == some(Action.detach)
-      and taken_ports.has(device.port))
-}
-
 // Whether the table has the device where and as `one` says, and it's waiting if it's to stay held.
 // It's in a `proved require`, so if it called real code, an importer couldn't rule out panics.
 spec fn Coalescer.is_source_of(self, one: Remembered) -> Bool {
@@ -180,18 +169,12 @@ spec fn Coalescer.is_source_of(self, one: Remembered) -> Bool {
     and (one.timing.held_since is none or @line.position(index) is not none)
 }
 
-spec fn Coalescer.is_kept_as(
-  self,
-  one: Remembered,
-  now: MonotonicTime,
-  taken_ports: Set<u64>,
-) -> Bool {
+spec fn Coalescer.is_kept_as(self, one: Remembered, now: MonotonicTime) -> Bool {
   (serial, port) = (one.device.serial, one.device.port)
   @is_unsettled(one.device, now)
     and @is_source_of(one)
     and @latest_time(serial, port) == some(one.timing.latest)
-    and one.timing.held_since
-      == (if @stays_held(one.device, now, taken_ports) { @held_since(serial, port) } else { none })
+    and one.timing.held_since == @held_since(serial, port)
     and one.has_detached == (one.timing.held_since is not none and @has_detached(serial, port))
 }
 
@@ -217,8 +200,43 @@ pub spec fn Coalescer.came_back_before(self, a: Device, b: Device) -> Bool {
     and first < second
 }
 
-// Whether a device is waiting with an attach that a close lets go. `now` is none for a plain close.
-spec fn Coalescer.is_ready_to_attach(self, device: Device, now: MonotonicTime?) -> Bool {
-  @last_action(device.serial, device.port) == some(Action.attach)
-    and not (now is some(time) and @is_within_hold(device, time))
+// The loop that gathers a close's changes.
+
+// A number that's greater the later a close comes to an index, or none if it never does.
+spec fn Coalescer.rank(self, action: Action, index: Int) -> Int? {
+  if action is :attach and @report_replugs { return @comeback_order.ticket(index) }
+  if @settle_time > 0s { return @line.position(index) }
+  if 0 <= index < @devices.size { index } else { none }
+}
+
+// Whether `next` follows `index` with no other in between. An index with no rank, such as -1,
+// stands for the start.
+spec fn Coalescer.is_next_after(self, action: Action, index: Int, next: Int) -> Bool {
+  passed = @rank(action, index)
+  (next >= @devices.size
+      or (@rank(action, next) is some(rank) and (passed is not some(low) or low < rank)))
+    and every other: Int {
+      if @rank(action, other) is some(theirs) and (passed is not some(low) or low < theirs) {
+        @rank(action, next) is some(rank) and (other == next or rank < theirs)
+      }
+    }
+}
+
+// Whether a close comes to a change's device before `index`, or `index` is the end.
+spec fn Coalescer.is_ranked_before(self, change: Change, index: Int) -> Bool {
+  rank = @rank(change.action, index) else return true
+  @devices.index_of(change.device.serial, change.device.port) is some(at)
+    and @rank(change.action, at) is some(theirs)
+    and theirs < rank
+}
+
+spec fn Coalescer.ranks_left(self, action: Action, index: Int) -> Int {
+  rank = @rank(action, index) else return 0
+  last = if action is :attach and @report_replugs {
+    @comeback_order.last_ticket()
+  } else {
+    @devices.size
+  }
+
+  1 + last - rank
 }

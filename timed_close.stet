@@ -104,97 +104,46 @@ pub fn Coalescer.close_at(
 
   if @settle_time <= 0s { return @close(was_attached) }
 
-  // The attaches are worked out first, since they can release detaches.
-  attaches = if @report_replugs {
-    @comebacks(now, was_attached)
-  } else {
-    @news(:attach, now, Set(), was_attached)
-  }
-
-  taken_ports = Set.of(attaches.map(change => change.device.port))
-  detaches = @news(:detach, now, taken_ports, was_attached)
-  prove every change in attaches { change.action is :attach }
-  prove every change in detaches { change.action is :detach }
-
-  @start_again(@still_remembered(now, taken_ports), now)
-  changes = detaches + attaches
-
-  // No attach depends on `taken_ports`, so it's just the ports of the attaches that are reported.
-  prove every port: u64 {
-    taken_ports.has(port)
-      == changes.any(change => change.action is :attach and change.device.port == port)
-  }
-
-  changes
+  @release_run_out(now)
+  attaches = @changes_of(:attach, was_attached)
+  @release_detaches_on(Set.of(attaches.map(change => change.device.port)))
+  detaches = @changes_of(:detach, was_attached)
+  @start_again(@still_remembered(now), now)
+  detaches + attaches
 }
 
-// The changes of one kind that a timed close reports.
-fn Coalescer.news(
-  self,
-  action: Action,
-  now: MonotonicTime,
-  taken_ports: Set<u64>,
-  was_attached: fn(Device) -> Bool,
-) -> List<Change> {
-  require @settle_time > 0s, action is :detach or not @report_replugs
-  claim every change: Change {
-    result.has(change)
-      == (change.action == action
-        and not @stays_held(change.device, now, taken_ports)
-        and @is_news(change, was_attached(change.device)))
-  }
+fn Coalescer.release_all(edit self) {
+  require @settle_time > 0s
 
-  claim @are_in_order(result)
+  for edit timing in @timings[..@devices.size] { timing.held_since = none }
+}
 
-  var changes = List<Change>()
-  for place in 0..@waiting_count() {
-    invariant changes.all(change => change.action == action) and @are_in_order(changes)
-    invariant every change: Change {
-      changes.has(change)
-        == (@is_before(change.device, place)
-          and change.action == action
-          and not @stays_held(change.device, now, taken_ports)
-          and @is_news(change, was_attached(change.device)))
+fn Coalescer.release_run_out(edit self, now: MonotonicTime) {
+  require @settle_time > 0s
+
+  for edit timing in @timings[..@devices.size] {
+    since = timing.held_since else continue
+    if now - timing.latest >= @settle_time or now - since >= @longest_hold {
+      timing.held_since = none
     }
-
-    if not @is_ready_at(place, action, now, taken_ports) { continue }
-    changes.push(@news_at(place, was_attached) else continue)
   }
-
-  changes
 }
 
-// Whether the latest event of a device that's waiting is of this kind, and isn't to be held back.
-fn Coalescer.is_ready_at(
-  self,
-  place: Size,
-  action: Action,
-  now: MonotonicTime,
-  taken_ports: Set<u64>,
-) -> Bool {
-  require @settle_time > 0s, place < @waiting_count()
+fn Coalescer.release_detaches_on(edit self, ports: Set<u64>) {
+  require @settle_time > 0s
 
-  index = @index_at(place)
-  action_for(@devices.is_attached_at(index)) == action and not @keeps_hold(index, now, taken_ports)
-}
-
-// Whether a device is still held after a timed close that reports attaches on `taken_ports`.
-fn Coalescer.keeps_hold(self, index: Size, now: MonotonicTime, taken_ports: Set<u64>) -> Bool {
-  require @settle_time > 0s, index < @devices.size
-
-  timing = @timings[index]
-  timing.held_since is some(since)
-    and now - timing.latest < @settle_time
-    and now - since < @longest_hold
-    and (@devices.is_attached_at(index) or not taken_ports.has(@devices.port_at(index)))
+  for index, edit timing in @timings[..@devices.size] {
+    if timing.held_since is none or @devices.is_attached_at(index) { continue }
+    if ports.has(@devices.port_at(index)) { timing.held_since = none }
+  }
 }
 
 // The devices that haven't settled, in the order of their places. That includes all that stay held.
-fn Coalescer.still_remembered(self, now: MonotonicTime, taken_ports: Set<u64>) -> List<Remembered> {
+fn Coalescer.still_remembered(self, now: MonotonicTime) -> List<Remembered> {
   require @settle_time > 0s
   claim result.size <= @devices.size
   claim every one in result { one.device.serial.size <= @devices.max_serial_size }
-  claim every one in result { @is_kept_as(one, now, taken_ports) }
+  claim every one in result { @is_kept_as(one, now) }
   claim every device: Device {
     if @is_unsettled(device, now) { result.any(one => one.device == device) }
   }
@@ -207,9 +156,7 @@ fn Coalescer.still_remembered(self, now: MonotonicTime, taken_ports: Set<u64>) -
   for place in 0..@devices.size {
     invariant kept.size <= place
     invariant every one in kept { one.device.serial.size <= @devices.max_serial_size }
-    invariant every one in kept {
-      @is_kept_as(one, now, taken_ports) and @place_of(one.device) < place
-    }
+    invariant every one in kept { @is_kept_as(one, now) and @place_of(one.device) < place }
 
     invariant every device: Device {
       if @is_unsettled(device, now) and @place_of(device) < place {
@@ -222,11 +169,10 @@ fn Coalescer.still_remembered(self, now: MonotonicTime, taken_ports: Set<u64>) -
     }
 
     index = @index_at(place)
-    var timing = @timings[index]
+    timing = @timings[index]
     if now - timing.latest >= @settle_time { continue }
-    if not @keeps_hold(index, now, taken_ports) { timing.held_since = none }
     is_attached = @devices.is_attached_at(index)
-    has_detached = timing.held_since is not none and @has_detached_at(place)
+    has_detached = timing.held_since is not none and @has_detached_at(index)
     device = @device_at(index)
     kept.push(Remembered { device, index: u32(index), is_attached, has_detached, timing })
   }

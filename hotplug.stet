@@ -9,9 +9,9 @@ part terms, timed_close
 must not panic
 
 import sha256
-import ./comebacks { Comebacks }
 import ./device_table { DeviceTable }
 import ./line { Line }
+import ./replugs { Replugs }
 
 pub type Action = attach | detach
 
@@ -65,16 +65,11 @@ pub type Coalescer {
   // holding is off. Every device in the table is then waiting, in the table's own order.
   timings: List<Timing>,
   line: Line,
-  // Whether each device has a detach that no close has dealt with. This goes by the table's indexes
-  // too, and is empty unless replugs are reported.
-  detached: List<Bool>,
-  // The devices that are waiting with an attach, in the order that they last came back. It's empty
-  // unless replugs are reported.
-  comeback_order: Comebacks,
+  // It's none unless replugs are reported.
+  replugs: Replugs?,
   window: Duration,
   settle_time: Duration,
   longest_hold: Duration,
-  report_replugs: Bool,
   // Whether there has been an event since the last close.
   is_open: Bool = false,
   // When the next close is due. It's none while no window is open and no device is remembered.
@@ -94,16 +89,15 @@ pub type Coalescer {
       if @timings[index].held_since is not none { @line.position(index) is not none }
     }
   }
-  claim if @report_replugs {
-    @detached.size == @devices.capacity()
-      and @comeback_order.capacity() == @devices.capacity()
-      and @comeback_order.size == @devices.size
-  }
-  claim if @report_replugs {
-    every index in 0..@devices.size {
-      (@comeback_order.ticket(index) is not none)
-        == (@devices.state_at(index) and (@settle_time <= 0s or @line.position(index) is not none))
-    }
+  // The comebacks are just the devices that are waiting with an attach.
+  claim if @replugs is some(replugs) {
+    replugs.comebacks.capacity() == @devices.capacity()
+      and replugs.comebacks.size == @devices.size
+      and every index in 0..@devices.size {
+        (replugs.comebacks.ticket(index) is not none)
+          == (@devices.state_at(index)
+            and (@settle_time <= 0s or @line.position(index) is not none))
+      }
   }
   // Every window is hashed with the key that the caller gave.
   claim every method { @hash_key() == (old self).hash_key() }
@@ -116,17 +110,14 @@ pub fn Coalescer.new(key: secret [u8; 32], options: Options = Options {}) -> Coa
 
   devices = DeviceTable.new(key, options.capacity, options.max_serial_size)
   room = if options.settle_time > 0s { options.capacity } else { 0 }
-  replug_room = if options.report_replugs { options.capacity } else { 0 }
   Coalescer {
     devices,
     timings: List.filled(room, Timing { latest: MonotonicTime.distant_past() }),
     line: Line.new(u32(room)),
-    detached: List.filled(replug_room, false),
-    comeback_order: Comebacks.new(u32(replug_room)),
+    replugs: if options.report_replugs { Replugs.new(u32(options.capacity)) } else { none },
     window: options.window,
     settle_time: options.settle_time,
     longest_hold: options.longest_hold,
-    report_replugs: options.report_replugs,
   }
 }
 
@@ -248,16 +239,7 @@ pub inline fn Coalescer.record(
     @line.join(slot.index)
   }
 
-  if @report_replugs {
-    edit has_detached = @detached[slot.index]
-    has_detached = action is :detach or (slot.previous is not none and has_detached)
-    if slot.previous is none { @comeback_order.add() }
-    if action is :attach {
-      @comeback_order.come_back(slot.index)
-    } else {
-      @comeback_order.leave(slot.index)
-    }
-  }
+  @replugs?.record(slot, action is :attach)
 
   // Later events don't move the deadline, or a loose cable could hold back every other device.
   if not @is_open {
@@ -298,7 +280,7 @@ pub fn Coalescer.close(edit self, was_attached: fn(Device) -> Bool) -> List<Chan
 
   @devices.clear()
   @line.clear()
-  @comeback_order.clear()
+  @replugs?.clear()
   @is_open = false
   @deadline = none
 
@@ -359,7 +341,7 @@ inline fn Coalescer.changes_of(
 fn Coalescer.first_or_end(self, action: Action) -> Size {
   claim @is_next_after(action, -1, result)
 
-  if action is :attach and @report_replugs { return @comeback_order.first_or_end() }
+  if action is :attach and @replugs is some(replugs) { return replugs.comebacks.first_or_end() }
   if @settle_time > 0s { @line.first_or_end() } else { 0 }
 }
 
@@ -367,7 +349,7 @@ fn Coalescer.next_or_end(self, action: Action, index: Size) -> Size {
   require index < @devices.size
   claim if @rank(action, index) is not none { @is_next_after(action, index, result) }
 
-  if action is :attach and @report_replugs { return @comeback_order.next_or_end(index) }
+  if action is :attach and @replugs is some(replugs) { return replugs.comebacks.next_or_end(index) }
   if @settle_time > 0s { @line.next_or_end(index) } else { index + 1 }
 }
 
@@ -398,7 +380,7 @@ fn Coalescer.is_held_at(self, index: Size) -> Bool {
 fn Coalescer.has_detached_at(self, index: Size) -> Bool {
   require index < @devices.size
 
-  @report_replugs and @detached[index]
+  @replugs is some(replugs) and replugs.has_detached_at(index)
 }
 
 fn Coalescer.device_at(self, index: Size) -> Device {

@@ -12,7 +12,7 @@ pub spec fn Coalescer.options(self) -> Options {
     max_serial_size: @devices.max_serial_size,
     settle_time: @settle_time,
     longest_hold: @longest_hold,
-    report_replugs: @report_replugs,
+    report_replugs: @replugs is not none,
   }
 }
 
@@ -76,7 +76,7 @@ pub spec fn Coalescer.are_in_order(self, changes: [Change]) -> Bool {
     every earlier in changes[..j] {
       if earlier.action != later.action {
         earlier.action is :detach
-      } else if @report_replugs and later.action is :attach {
+      } else if @options().report_replugs and later.action is :attach {
         @came_back_before(earlier.device, later.device)
       } else {
         @was_seen_before(earlier.device, later.device)
@@ -175,14 +175,15 @@ spec fn Coalescer.is_kept_as(self, one: Remembered, now: MonotonicTime) -> Bool 
     and @is_source_of(one)
     and @latest_time(serial, port) == some(one.timing.latest)
     and one.timing.held_since == @held_since(serial, port)
-    and one.has_detached == (one.timing.held_since is not none and @has_detached(serial, port))
 }
 
 // Replugs.
 
 // Whether replugs are reported, and a device has a detach that no close has dealt with.
 pub spec fn Coalescer.has_detached(self, serial: [u8], port: u64) -> Bool {
-  @report_replugs and @devices.index_of(serial, port) is some(index) and @detached[index]
+  @replugs is some(replugs)
+    and @devices.index_of(serial, port) is some(index)
+    and replugs.has_detached(index)
 }
 
 // A number that's greater the later a device last came back. It's none unless replugs are reported,
@@ -191,7 +192,7 @@ pub spec fn Coalescer.comeback(self, serial: [u8], port: u64) -> Int? {
   claim (result is not none)
     == (@options().report_replugs and @last_action(serial, port) == some(Action.attach))
 
-  if @report_replugs { @comeback_order.ticket(try @devices.index_of(serial, port)) } else { none }
+  (try @replugs).comebacks.ticket(try @devices.index_of(serial, port))
 }
 
 pub spec fn Coalescer.came_back_before(self, a: Device, b: Device) -> Bool {
@@ -204,7 +205,7 @@ pub spec fn Coalescer.came_back_before(self, a: Device, b: Device) -> Bool {
 
 // A number that's greater the later a close comes to an index, or none if it never does.
 spec fn Coalescer.rank(self, action: Action, index: Int) -> Int? {
-  if action is :attach and @report_replugs { return @comeback_order.ticket(index) }
+  if action is :attach and @replugs is some(replugs) { return replugs.comebacks.ticket(index) }
   if @settle_time > 0s { return @line.position(index) }
   if 0 <= index < @devices.size { index } else { none }
 }
@@ -232,8 +233,8 @@ spec fn Coalescer.is_ranked_before(self, change: Change, index: Int) -> Bool {
 
 spec fn Coalescer.ranks_left(self, action: Action, index: Int) -> Int {
   rank = @rank(action, index) else return 0
-  last = if action is :attach and @report_replugs {
-    @comeback_order.last_ticket()
+  last = if action is :attach and @replugs is some(replugs) {
+    replugs.comebacks.last_ticket()
   } else {
     @devices.size
   }

@@ -3,13 +3,7 @@
 part of hotplug
 
 // A device that a timed close is going to remember, and its index in the table before that close.
-data Remembered {
-  device: Device,
-  index: u32,
-  is_attached: Bool,
-  has_detached: Bool,
-  timing: Timing,
-}
+data Remembered { device: Device, index: u32, is_attached: Bool, timing: Timing }
 
 // The devices that are held, in the order of their earliest events that no close has dealt with.
 pub fn Coalescer.held_devices(self) -> List<Device> {
@@ -172,9 +166,8 @@ fn Coalescer.still_remembered(self, now: MonotonicTime) -> List<Remembered> {
     timing = @timings[index]
     if now - timing.latest >= @settle_time { continue }
     is_attached = @devices.is_attached_at(index)
-    has_detached = timing.held_since is not none and @has_detached_at(index)
     device = @device_at(index)
-    kept.push(Remembered { device, index: u32(index), is_attached, has_detached, timing })
+    kept.push(Remembered { device, index: u32(index), is_attached, timing })
   }
 
   kept
@@ -192,7 +185,8 @@ fn Coalescer.start_again(edit self, kept: [Remembered], now: MonotonicTime) {
     @remembered_action(one.device.serial, one.device.port) == some(action_for(one.is_attached))
       and @timing(one.device.serial, one.device.port) == some(one.timing)
       and @has_detached(one.device.serial, one.device.port)
-        == (@report_replugs and one.has_detached)
+        == (one.timing.held_since is not none
+          and (old self).has_detached(one.device.serial, one.device.port))
       and (@position(one.device.serial, one.device.port) is none) == (one.timing.held_since is none)
   }
 
@@ -214,17 +208,15 @@ fn Coalescer.start_again(edit self, kept: [Remembered], now: MonotonicTime) {
 
   claim @is_due_when_time_runs_out(now)
 
-  if @report_replugs {
-    @comeback_order.renumber(kept.map(one => if one.timing.held_since is none {
-      none
-    } else {
-      some(one.index)
-    }))
-  }
+  @replugs?.keep(kept.map(one => if one.timing.held_since is none {
+    none
+  } else {
+    some(one.index)
+  }))
 
   @devices.clear()
   @line.clear()
-  for done, Remembered { device, is_attached, has_detached, timing, .. } in kept {
+  for done, Remembered { device, is_attached, timing, .. } in kept {
     invariant @devices.size == done and @line.size == done
     invariant @devices.max_serial_size == (old @devices).max_serial_size
     invariant every other: Device {
@@ -242,11 +234,6 @@ fn Coalescer.start_again(edit self, kept: [Remembered], now: MonotonicTime) {
         and (@line.position(i) is none) == (kept[i].timing.held_since is none)
     }
 
-    invariant if @report_replugs {
-      @detached.size == @devices.capacity()
-        and every i in 0..done { @detached[i] == kept[i].has_detached }
-    }
-
     invariant every j in 0..done {
       every i in 0..j {
         if @line.position(i) is some(first) and @line.position(j) is some(second) { first < second }
@@ -257,7 +244,6 @@ fn Coalescer.start_again(edit self, kept: [Remembered], now: MonotonicTime) {
 
     slot = @devices.put(device.serial, device.port, is_attached) else panic("it fitted before")
     @timings[slot.index] = timing
-    if @report_replugs { @detached[slot.index] = has_detached }
     @line.add()
     if timing.held_since is not none { @line.join(slot.index) }
   }

@@ -127,6 +127,18 @@ pub fn DeviceTable.put(edit self, serial: [u8], port: u64, is_attached: Bool) ->
 
   if @size == @entries.size { return none }
 
+  @add(hash, serial, port, is_attached)
+  Slot { index: @size - 1, previous: none }
+}
+
+// Gives a new device the next index. It's inline so that `put` doesn't pay for a call.
+inline fn DeviceTable.add(edit self, hash: u64, serial: [u8], port: u64, is_attached: Bool) {
+  require @size < @entries.size, serial.size <= @max_serial_size
+  proved require hash == hash_spec(@key, serial, port) and @index_of(serial, port) is none
+  claim @size == old @size + 1 and @capacity() == (old self).capacity()
+  claim @is_at(old @size, serial, port) and @state_at(old @size) == is_attached
+  claim every i in 0..old @size { @is_copy_of(i, old self, i) }
+
   bucket = bucket_of(hash, @buckets.size)
   @entries[@size] = Entry {
     hash,
@@ -148,7 +160,33 @@ pub fn DeviceTable.put(edit self, serial: [u8], port: u64, is_attached: Bool) ->
   @serials_used += serial.size
   @size += 1
   @buckets[bucket] = Link(@size)
-  Slot { index: @size - 1, previous: none }
+}
+
+// Forgets all but the devices at `kept`, and gives each its position in that list as its index.
+// Filling the table afresh leaves no gaps in it, so `put` never has to look for room.
+pub fn DeviceTable.keep(edit self, kept: [u32]) {
+  require kept.size <= @size
+  proved require is_selection(kept, @size)
+  claim @size == kept.size and @capacity() == (old self).capacity()
+  claim every i, was in kept { @state_at(i) == (old self).state_at(was) }
+  claim every serial: List<u8> {
+    every port: u64 {
+      every i, was in kept {
+        (@index_of(serial, port) == some(i))
+          == ((old self).index_of(serial, port) == some(Int(was)))
+      }
+    }
+  }
+
+  saved = kept.map(index => (@entries[index], copy @serial_at(index)))
+  @clear()
+  for done, (entry, serial) in saved {
+    invariant @size == done and @capacity() == (old self).capacity()
+    invariant @max_serial_size == old @max_serial_size and @hash_key() == (old self).hash_key()
+    invariant every i in 0..done { @is_copy_of(i, old self, kept[i]) }
+
+    @add(entry.hash, serial, entry.port, entry.is_attached)
+  }
 }
 
 // Takes time in proportion to the entries in use, and not to the capacity.
@@ -252,6 +290,20 @@ spec fn DeviceTable.is_at(self, index: Int, serial: [u8], port: u64) -> Bool {
   0 <= index < @size
     and @entries[index].port == port
     and serial_in(@serials, @entries[index]) == serial
+}
+
+// Whether the device at `index`, and its state, are those that `before` had at `was`.
+spec fn DeviceTable.is_copy_of(self, index: Int, before: DeviceTable, was: Int) -> Bool {
+  0 <= was < before.size
+    and @is_at(index, serial_in(before.serials, before.entries[was]), before.entries[was].port)
+    and @state_at(index) == before.state_at(was)
+}
+
+// Whether these are indexes of a table of this size, with none repeated.
+pub spec fn is_selection(indexes: [u32], size: Int) -> Bool {
+  every j in 0..indexes.size {
+    indexes[j] < size and every i in 0..j { indexes[i] != indexes[j] }
+  }
 }
 
 // Any part that was left out could be varied freely, to collide under every key.

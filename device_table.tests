@@ -92,6 +92,15 @@ test "clearing a table forgets its devices, and frees all of its room" {
   expect devices.contents() == [("ccc", 1, true), ("aaa", 1, false)]
 }
 
+test "keeping some devices renumbers them, and frees the others' room" {
+  var devices = DeviceTable.new(key, 3, 3)
+  for serial in ["aaa", "b", "cc"] { expect devices.put(serial, 1, serial != "cc") is not none }
+  devices.keep([2, 0])
+  expect devices.contents() == [("cc", 1, false), ("aaa", 1, true)]
+  expect devices.put("aaa", 1, false) == Slot { index: 1, previous: true }
+  expect devices.put("b", 1, true) == Slot { index: 2, previous: none }
+}
+
 test "devices that share a bucket are all found again" {
   colliding = colliding_devices(key)
   var devices = table_of(key, colliding)

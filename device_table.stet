@@ -276,6 +276,13 @@ pub spec fn DeviceTable.state_at(self, index: Int) -> Bool {
   @entries[index].is_attached
 }
 
+// This is `port_at`, likewise.
+pub spec fn DeviceTable.port_of(self, index: Int) -> u64 {
+  require 0 <= index < @size
+
+  @entries[index].port
+}
+
 // Finds a device by looking at every entry, with no hashing.
 pub spec fn DeviceTable.index_of(self, serial: [u8], port: u64) -> Int? {
   claim if result is some(i) { 0 <= i < @size and @is_at(i, serial, port) }

@@ -10,7 +10,7 @@ must not panic
 
 import sha256
 import ./device_table { DeviceTable }
-import ./line { Line }
+import ./holds { Holds }
 import ./replugs { Replugs }
 
 pub type Action = attach | detach
@@ -56,38 +56,32 @@ Refusal is Shown {
   }
 }
 
-// When a device's latest event was, and when its hold began, if it's held.
-pub data Timing { latest: MonotonicTime, held_since: MonotonicTime? = none }
+pub type Timing = holds.Timing
 
 pub type Coalescer {
+  // The latest event of every device that's waiting for a close, or is remembered after one.
   devices: DeviceTable,
-  // These two go by the table's indexes. They're kept apart from it so that they can be empty while
-  // holding is off. Every device in the table is then waiting, in the table's own order.
-  timings: List<Timing>,
-  line: Line,
-  // It's none unless replugs are reported.
+  // Each of these is none while its option is off. With neither, the table is all that there is:
+  // every device in it is waiting, in the table's own order.
+  holds: Holds?,
   replugs: Replugs?,
   window: Duration,
-  settle_time: Duration,
-  longest_hold: Duration,
   // Whether there has been an event since the last close.
   is_open: Bool = false,
   // When the next close is due. It's none while no window is open and no device is remembered.
   pub readonly deadline: MonotonicTime? = none,
+  // Claims can ask for every option, even those that go unused while holding is off.
+  given: ProofOnly<Options>,
 }
   // No event is left waiting without a deadline.
   claim (@deadline is none) == (@devices.size == 0)
-  claim if @is_open { @devices.size > 0 } else { @devices.size == 0 or @settle_time > 0s }
-  claim if @settle_time > 0s {
-    @timings.size == @devices.capacity()
-      and @line.capacity() == @devices.capacity()
-      and @line.size == @devices.size
-  }
-  // A held device is waiting, so its release can't go unreported.
-  claim if @settle_time > 0s {
-    every index in 0..@devices.size {
-      if @timings[index].held_since is not none { @line.position(index) is not none }
-    }
+  claim if @is_open { @devices.size > 0 } else { @devices.size == 0 or @holds is not none }
+  claim (@holds is not none) == (@given.settle_time > 0s)
+  claim if @holds is some(holds) {
+    holds.line.capacity() == @devices.capacity()
+      and holds.line.size == @devices.size
+      and holds.settle_time == @given.settle_time
+      and holds.longest_hold == @given.longest_hold
   }
   // The comebacks are just the devices that are waiting with an attach.
   claim if @replugs is some(replugs) {
@@ -96,7 +90,7 @@ pub type Coalescer {
       and every index in 0..@devices.size {
         (replugs.comebacks.ticket(index) is not none)
           == (@devices.state_at(index)
-            and (@settle_time <= 0s or @line.position(index) is not none))
+            and (@holds is not some(holds) or holds.line.waiting_position(index) is not none))
       }
   }
   // Every window is hashed with the key that the caller gave.
@@ -108,16 +102,17 @@ pub fn Coalescer.new(key: secret [u8; 32], options: Options = Options {}) -> Coa
   claim result.options() == options and result.is_empty()
   claim result.hash_key() == sha256.sha256_of(key[..])[..16]
 
-  devices = DeviceTable.new(key, options.capacity, options.max_serial_size)
-  room = if options.settle_time > 0s { options.capacity } else { 0 }
+  Options { window, capacity, max_serial_size, settle_time, longest_hold, report_replugs } = options
   Coalescer {
-    devices,
-    timings: List.filled(room, Timing { latest: MonotonicTime.distant_past() }),
-    line: Line.new(u32(room)),
-    replugs: if options.report_replugs { Replugs.new(u32(options.capacity)) } else { none },
-    window: options.window,
-    settle_time: options.settle_time,
-    longest_hold: options.longest_hold,
+    devices: DeviceTable.new(key, capacity, max_serial_size),
+    holds: if settle_time > 0s {
+      Holds.new(u32(capacity), settle_time, longest_hold)
+    } else {
+      none
+    },
+    replugs: if report_replugs { Replugs.new(u32(capacity)) } else { none },
+    window,
+    given: proof_only(options),
   }
 }
 
@@ -224,21 +219,7 @@ pub inline fn Coalescer.record(
 
   if serial.size > @devices.max_serial_size { fail :serial_too_long }
   slot = @devices.put(serial, port, action is :attach) else fail :overflow
-
-  if @settle_time > 0s {
-    if slot.previous is some(was_attached) {
-      edit timing = @timings[slot.index]
-      is_flap = action != action_for(was_attached) and now - timing.latest < @settle_time
-      if is_flap and timing.held_since is none { timing.held_since = now }
-      timing.latest = now
-    } else {
-      @timings[slot.index] = Timing { latest: now }
-      @line.add()
-    }
-
-    @line.join(slot.index)
-  }
-
+  @holds?.record(slot, action is :attach, now)
   @replugs?.record(slot, action is :attach)
 
   // Later events don't move the deadline, or a loose cable could hold back every other device.
@@ -274,12 +255,12 @@ pub fn Coalescer.close(edit self, was_attached: fn(Device) -> Bool) -> List<Chan
   claim (old self).are_in_order(result)
   claim @is_empty() and @options() == (old self).options()
 
-  if @settle_time > 0s { @release_all() }
+  @holds?.release_all()
   attaches = @changes_of(:attach, was_attached)
   detaches = @changes_of(:detach, was_attached)
 
   @devices.clear()
-  @line.clear()
+  @holds?.clear()
   @replugs?.clear()
   @is_open = false
   @deadline = none
@@ -342,7 +323,7 @@ fn Coalescer.first_or_end(self, action: Action) -> Size {
   claim @is_next_after(action, -1, result)
 
   if action is :attach and @replugs is some(replugs) { return replugs.comebacks.first_or_end() }
-  if @settle_time > 0s { @line.first_or_end() } else { 0 }
+  if @holds is some(holds) { holds.line.first_or_end() } else { 0 }
 }
 
 fn Coalescer.next_or_end(self, action: Action, index: Size) -> Size {
@@ -350,31 +331,19 @@ fn Coalescer.next_or_end(self, action: Action, index: Size) -> Size {
   claim if @rank(action, index) is not none { @is_next_after(action, index, result) }
 
   if action is :attach and @replugs is some(replugs) { return replugs.comebacks.next_or_end(index) }
-  if @settle_time > 0s { @line.next_or_end(index) } else { index + 1 }
+  if @holds is some(holds) { holds.line.next_or_end(index) } else { index + 1 }
 }
 
 fn Coalescer.action_at(self, index: Size) -> Action {
   require index < @devices.size
 
-  action_for(@devices.is_attached_at(index))
-}
-
-// How many devices have an event that no close has dealt with.
-fn Coalescer.waiting_count(self) -> Size {
-  if @settle_time > 0s { @line.waiting } else { @devices.size }
-}
-
-// The table's index for the device in a place. Those that are waiting have the first places.
-fn Coalescer.index_at(self, place: Size) -> Size {
-  require place < @devices.size
-
-  if @settle_time > 0s { @line.index_at(place) } else { place }
+  if @devices.is_attached_at(index) { :attach } else { :detach }
 }
 
 fn Coalescer.is_held_at(self, index: Size) -> Bool {
   require index < @devices.size
 
-  @settle_time > 0s and @timings[index].held_since is not none
+  @holds is some(holds) and holds.is_held_at(index)
 }
 
 fn Coalescer.has_detached_at(self, index: Size) -> Bool {
@@ -387,8 +356,4 @@ fn Coalescer.device_at(self, index: Size) -> Device {
   require index < @devices.size
 
   Device { serial: @devices.serial_at(index), port: @devices.port_at(index) }
-}
-
-fn action_for(is_attached: Bool) -> Action {
-  if is_attached { :attach } else { :detach }
 }

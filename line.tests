@@ -1,4 +1,4 @@
-fn Line.indexes_in(self, count: Size) -> List<Int> { List.filled_by(count, at => @index_at(at)) }
+fn Line.indexes_in(self, count: Size) -> List<Int> { @in_order()[..count].map(index => Int(index)) }
 
 test "entries wait in the order that they first joined" {
   var line = Line.new(4)
@@ -10,7 +10,7 @@ test "entries wait in the order that they first joined" {
 type Index = Int where 0 <= it < 6
 type Step = add | join(Index) | clear
 
-test "any run agrees with a plain list, and leaves every entry one place" (steps: List<Step>) {
+test "any run agrees with a plain list, and leaves every entry one position" (steps: List<Step>) {
   var line = Line.new(6), size = 0, waiting = List<Size>()
   for step in steps {
     match step {

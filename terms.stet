@@ -10,8 +10,8 @@ pub spec fn Coalescer.options(self) -> Options {
     window: @window,
     capacity: @devices.capacity(),
     max_serial_size: @devices.max_serial_size,
-    settle_time: @settle_time,
-    longest_hold: @longest_hold,
+    settle_time: @given.settle_time,
+    longest_hold: @given.longest_hold,
     report_replugs: @replugs is not none,
   }
 }
@@ -31,11 +31,14 @@ pub spec fn Coalescer.has_open_window(self) -> Bool { @is_open }
 pub spec fn Coalescer.remembered_count(self) -> Int { @devices.size }
 
 // How many different devices are waiting.
-pub spec fn Coalescer.device_count(self) -> Int { @waiting_count() }
+pub spec fn Coalescer.device_count(self) -> Int {
+  if @holds is some(holds) { holds.line.waiting } else { @devices.size }
+}
 
 // A device's latest event, or none if it has had none or has been forgotten.
 pub spec fn Coalescer.remembered_action(self, serial: [u8], port: u64) -> Action? {
-  action_for(try @devices.state_of(serial, port))
+  is_attached = try @devices.state_of(serial, port)
+  if is_attached { Action.attach } else { Action.detach }
 }
 
 // A device's latest event if it's waiting, which is to say that no close has dealt with that event.
@@ -49,7 +52,7 @@ pub spec fn Coalescer.position(self, serial: [u8], port: u64) -> Int? {
   claim if result is some(at) { 0 <= at < @device_count() }
 
   index = try @devices.index_of(serial, port)
-  if @settle_time > 0s { @line.position(index) } else { index }
+  if @holds is some(holds) { holds.line.waiting_position(index) } else { index }
 }
 
 pub spec fn Coalescer.was_seen_before(self, a: Device, b: Device) -> Bool {
@@ -93,7 +96,7 @@ spec fn Coalescer.is_before(self, device: Device, place: Int) -> Bool {
 
 // It's none unless holding is on, and the device is remembered.
 pub spec fn Coalescer.timing(self, serial: [u8], port: u64) -> Timing? {
-  if @settle_time > 0s { @timings[try @devices.index_of(serial, port)] } else { none }
+  (try @holds).timing(try @devices.index_of(serial, port))
 }
 
 pub spec fn Coalescer.latest_time(self, serial: [u8], port: u64) -> MonotonicTime? {
@@ -118,25 +121,27 @@ pub spec fn Coalescer.is_flap(
 ) -> Bool {
   @remembered_action(serial, port) != some(action)
     and @latest_time(serial, port) is some(previous)
-    and now - previous < @settle_time
+    and now - previous < @options().settle_time
 }
 
 // Whether holding is on, and less than the settle time has passed since a device's latest event.
 pub spec fn Coalescer.is_unsettled(self, device: Device, now: MonotonicTime) -> Bool {
-  @latest_time(device.serial, device.port) is some(latest) and now - latest < @settle_time
+  @latest_time(device.serial, device.port) is some(latest) and now - latest < @options().settle_time
 }
 
 // Whether a device is held, and neither its settle time nor its longest hold has passed.
 pub spec fn Coalescer.is_within_hold(self, device: Device, now: MonotonicTime) -> Bool {
   @is_unsettled(device, now)
     and @held_since(device.serial, device.port) is some(since)
-    and now - since < @longest_hold
+    and now - since < @options().longest_hold
 }
 
 // Whether a remembered device's settle time or longest hold runs out at `moment` or before it.
 pub spec fn Coalescer.runs_out_by(self, device: Device, moment: MonotonicTime) -> Bool {
-  (@latest_time(device.serial, device.port) is some(latest) and latest + @settle_time <= moment)
-    or (@held_since(device.serial, device.port) is some(since) and since + @longest_hold <= moment)
+  (@latest_time(device.serial, device.port) is some(latest)
+      and latest + @options().settle_time <= moment)
+    or (@held_since(device.serial, device.port) is some(since)
+      and since + @options().longest_hold <= moment)
 }
 
 // The deadline is the first moment at which some device's time has run out, and a window's length
@@ -152,29 +157,6 @@ pub spec fn Coalescer.is_due_when_time_runs_out(self, closed: MonotonicTime) -> 
         if moment >= closed + @window and @runs_out_by(device, moment) { deadline <= moment }
       }
     }
-}
-
-// A device's place, whether or not it's waiting, or -1 if it isn't in the line.
-spec fn Coalescer.place_of(self, device: Device) -> Int {
-  index = @devices.index_of(device.serial, device.port) else return -1
-  if @settle_time > 0s { @line.place_of(index) } else { -1 }
-}
-
-// Whether the table has the device where and as `one` says, and it's waiting if it's to stay held.
-// It's in a `proved require`, so if it called real code, an importer couldn't rule out panics.
-spec fn Coalescer.is_source_of(self, one: Remembered) -> Bool {
-  @devices.index_of(one.device.serial, one.device.port) is some(index)
-    and index == one.index
-    and @devices.state_at(index) == one.is_attached
-    and (one.timing.held_since is none or @line.position(index) is not none)
-}
-
-spec fn Coalescer.is_kept_as(self, one: Remembered, now: MonotonicTime) -> Bool {
-  (serial, port) = (one.device.serial, one.device.port)
-  @is_unsettled(one.device, now)
-    and @is_source_of(one)
-    and @latest_time(serial, port) == some(one.timing.latest)
-    and one.timing.held_since == @held_since(serial, port)
 }
 
 // Replugs.
@@ -206,7 +188,7 @@ pub spec fn Coalescer.came_back_before(self, a: Device, b: Device) -> Bool {
 // A number that's greater the later a close comes to an index, or none if it never does.
 spec fn Coalescer.rank(self, action: Action, index: Int) -> Int? {
   if action is :attach and @replugs is some(replugs) { return replugs.comebacks.ticket(index) }
-  if @settle_time > 0s { return @line.position(index) }
+  if @holds is some(holds) { return holds.line.waiting_position(index) }
   if 0 <= index < @devices.size { index } else { none }
 }
 

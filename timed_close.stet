@@ -2,9 +2,6 @@
 
 part of hotplug
 
-// A device that a timed close is going to remember, and its index in the table before that close.
-data Remembered { device: Device, index: u32, is_attached: Bool, timing: Timing }
-
 // The devices that are held, in the order of their earliest events that no close has dealt with.
 pub fn Coalescer.held_devices(self) -> List<Device> {
   claim every device: Device { result.has(device) == @is_held(device) }
@@ -13,14 +10,13 @@ pub fn Coalescer.held_devices(self) -> List<Device> {
   }
 
   var held = List<Device>()
-  if @settle_time <= 0s { return held }
-  for place in 0..@waiting_count() {
+  holds = @holds else return held
+  for done, index in holds.line.in_order()[..holds.line.waiting] {
     invariant every device: Device {
-      held.has(device) == (@is_held(device) and @is_before(device, place))
+      held.has(device) == (@is_held(device) and @is_before(device, done))
     }
 
-    index = @index_at(place)
-    if @timings[index].held_since is not none { held.push(@device_at(index)) }
+    if holds.is_held_at(index) { held.push(@device_at(index)) }
   }
 
   held
@@ -96,172 +92,28 @@ pub fn Coalescer.close_at(
 
   claim @is_due_when_time_runs_out(now)
 
-  if @settle_time <= 0s { return @close(was_attached) }
+  if @holds is none { return @close(was_attached) }
 
-  @release_run_out(now)
+  @holds?.release_run_out(now)
   attaches = @changes_of(:attach, was_attached)
-  @release_detaches_on(Set.of(attaches.map(change => change.device.port)))
+  @holds?.release_detaches_on(Set.of(attaches.map(change => change.device.port)), @devices)
   detaches = @changes_of(:detach, was_attached)
-  @start_again(@still_remembered(now), now)
+  @forget_settled(now)
   detaches + attaches
 }
 
-fn Coalescer.release_all(edit self) {
-  require @settle_time > 0s
+// Ends the window. The devices that are still held go on waiting, and the others that haven't
+// settled are only remembered.
+fn Coalescer.forget_settled(edit self, now: MonotonicTime) {
+  require @holds is not none
 
-  for edit timing in @timings[..@devices.size] { timing.held_since = none }
-}
-
-fn Coalescer.release_run_out(edit self, now: MonotonicTime) {
-  require @settle_time > 0s
-
-  for edit timing in @timings[..@devices.size] {
-    since = timing.held_since else continue
-    if now - timing.latest >= @settle_time or now - since >= @longest_hold {
-      timing.held_since = none
-    }
-  }
-}
-
-fn Coalescer.release_detaches_on(edit self, ports: Set<u64>) {
-  require @settle_time > 0s
-
-  for index, edit timing in @timings[..@devices.size] {
-    if timing.held_since is none or @devices.is_attached_at(index) { continue }
-    if ports.has(@devices.port_at(index)) { timing.held_since = none }
-  }
-}
-
-// The devices that haven't settled, in the order of their places. That includes all that stay held.
-fn Coalescer.still_remembered(self, now: MonotonicTime) -> List<Remembered> {
-  require @settle_time > 0s
-  claim result.size <= @devices.size
-  claim every one in result { one.device.serial.size <= @devices.max_serial_size }
-  claim every one in result { @is_kept_as(one, now) }
-  claim every device: Device {
-    if @is_unsettled(device, now) { result.any(one => one.device == device) }
-  }
-
-  claim every j, later in result {
-    every earlier in result[..j] { @place_of(earlier.device) < @place_of(later.device) }
-  }
-
-  var kept = List<Remembered>()
-  for place in 0..@devices.size {
-    invariant kept.size <= place
-    invariant every one in kept { one.device.serial.size <= @devices.max_serial_size }
-    invariant every one in kept { @is_kept_as(one, now) and @place_of(one.device) < place }
-
-    invariant every device: Device {
-      if @is_unsettled(device, now) and @place_of(device) < place {
-        kept.any(one => one.device == device)
-      }
-    }
-
-    invariant every j, later in kept {
-      every earlier in kept[..j] { @place_of(earlier.device) < @place_of(later.device) }
-    }
-
-    index = @index_at(place)
-    timing = @timings[index]
-    if now - timing.latest >= @settle_time { continue }
-    is_attached = @devices.is_attached_at(index)
-    device = @device_at(index)
-    kept.push(Remembered { device, index: u32(index), is_attached, timing })
-  }
-
-  kept
-}
-
-// Ends the window, and forgets all but `kept`. Filling the table afresh leaves no gaps in it, so
-// recording never has to look for room.
-fn Coalescer.start_again(edit self, kept: [Remembered], now: MonotonicTime) {
-  require @settle_time > 0s, kept.size <= @devices.size
-  proved require every one in kept { one.device.serial.size <= @devices.max_serial_size }
-  proved require kept.all_distinct(one => one.device)
-  proved require every one in kept { @is_source_of(one) }
-  claim not @is_open and @options() == (old self).options()
-  claim every one in kept {
-    @remembered_action(one.device.serial, one.device.port) == some(action_for(one.is_attached))
-      and @timing(one.device.serial, one.device.port) == some(one.timing)
-      and @has_detached(one.device.serial, one.device.port)
-        == (one.timing.held_since is not none
-          and (old self).has_detached(one.device.serial, one.device.port))
-      and (@position(one.device.serial, one.device.port) is none) == (one.timing.held_since is none)
-  }
-
-  claim every device: Device {
-    if @remembered_action(device.serial, device.port) is not none {
-      kept.any(one => one.device == device)
-    }
-  }
-
-  claim every j, later in kept {
-    every earlier in kept[..j] { not @was_seen_before(later.device, earlier.device) }
-  }
-
-  claim every a: Device {
-    every b: Device {
-      if @came_back_before(a, b) { (old self).came_back_before(a, b) }
-    }
-  }
-
-  claim @is_due_when_time_runs_out(now)
-
-  @replugs?.keep(kept.map(one => if one.timing.held_since is none {
-    none
-  } else {
-    some(one.index)
-  }))
-
-  @devices.clear()
-  @line.clear()
-  for done, Remembered { device, is_attached, timing, .. } in kept {
-    invariant @devices.size == done and @line.size == done
-    invariant @devices.max_serial_size == (old @devices).max_serial_size
-    invariant every other: Device {
-      if @devices.index_of(other.serial, other.port) is some(i) { kept[i].device == other }
-    }
-
-    invariant every i in 0..done {
-      @devices.index_of(kept[i].device.serial, kept[i].device.port) == some(i)
-        and @devices.state_of(kept[i].device.serial, kept[i].device.port)
-          == some(kept[i].is_attached)
-    }
-
-    invariant every i in 0..done {
-      @timings[i] == kept[i].timing
-        and (@line.position(i) is none) == (kept[i].timing.held_since is none)
-    }
-
-    invariant every j in 0..done {
-      every i in 0..j {
-        if @line.position(i) is some(first) and @line.position(j) is some(second) { first < second }
-      }
-    }
-
-    prove @devices.index_of(device.serial, device.port) is none
-
-    slot = @devices.put(device.serial, device.port, is_attached) else panic("it fitted before")
-    @timings[slot.index] = timing
-    @line.add()
-    if timing.held_since is not none { @line.join(slot.index) }
-  }
-
+  edit holds = @holds else panic("it's required above")
+  kept = holds.unsettled(now)
+  @replugs?.keep(kept.map(index => if holds.is_held_at(index) { some(index) } else { none }))
+  holds.keep(kept)
+  @devices.keep(kept)
   @is_open = false
-  first = kept.min_by(one => one.timing.runs_out(@settle_time, @longest_hold)) else {
-    @deadline = none
-    return
-  }
 
   // Waiting for a window's length lets devices that run out at about the same time share a close.
-  earliest = first.timing.runs_out(@settle_time, @longest_hold)
-  @deadline = max(earliest, now + @window)
-
-  prove @runs_out_by(first.device, max(earliest, now + @window))
-}
-
-fn Timing.runs_out(self, settle_time: Duration, longest_hold: Duration) -> MonotonicTime {
-  settled = @latest + settle_time
-  if @held_since is some(since) { min(settled, since + longest_hold) } else { settled }
+  @deadline = holds.first_run_out().map(first => max(first, now + @window))
 }

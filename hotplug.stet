@@ -143,78 +143,11 @@ pub inline fn Coalescer.record(
 
   claim if fails { identical(self, old self) }
   claim @options() == (old self).options()
-  claim if succeeds {
-    @last_action(serial, port) == some(action)
-      and @remembered_count() == (old self).remembered_count() + Int(is_new)
-      and @device_count()
-        == (old self).device_count() + Int((old self).last_action(serial, port) is none)
-  }
-
-  claim if succeeds {
-    @has_open_window()
-      and @deadline
-        == if (old self).has_open_window() { old @deadline } else { some(now + @options().window) }
-  }
-
-  // A flap starts a hold, unless one is running. No event ends one.
-  spec is_flap = (old self).is_flap(action, serial, port, now)
-
-  claim if succeeds and @options().settle_time > 0s { @latest_time(serial, port) == some(now) }
-  claim if succeeds {
-    @held_since(serial, port)
-      == ((old self).held_since(serial, port) else if is_flap { some(now) } else { none })
-  }
-
+  claim if succeeds { @window_follows_event(old self, action, serial, port, now) }
+  claim if succeeds { @hold_follows_event(old self, action, serial, port, now) }
+  claim if succeeds { @replug_follows_event(old self, action, serial, port) }
   claim every other: Device {
-    (other.serial == serial and other.port == port)
-      or (@remembered_action(other.serial, other.port)
-          == (old self).remembered_action(other.serial, other.port)
-        and @timing(other.serial, other.port) == (old self).timing(other.serial, other.port))
-  }
-
-  claim every other: Device {
-    (other.serial == serial and other.port == port)
-      or @last_action(other.serial, other.port) == (old self).last_action(other.serial, other.port)
-  }
-
-  // Only a detach can lead to a replug, and no later event wipes it out.
-  claim if succeeds {
-    @has_detached(serial, port)
-      == ((old self).has_detached(serial, port)
-        or (@options().report_replugs and action is :detach))
-  }
-
-  claim every other: Device {
-    (other.serial == serial and other.port == port)
-      or @has_detached(other.serial, other.port)
-        == (old self).has_detached(other.serial, other.port)
-  }
-
-  // A new device joins the end of the line, and no other loses its place.
-  claim if succeeds {
-    @position(serial, port)
-      == some((old self).position(serial, port) else (old self).device_count())
-  }
-
-  claim every other: Device {
-    (other.serial == serial and other.port == port)
-      or @position(other.serial, other.port) == (old self).position(other.serial, other.port)
-  }
-
-  // An attach puts its device behind all that have come back, unless it repeats one that's waiting.
-  claim if succeeds and @comeback(serial, port) is some(turn) {
-    if (old self).comeback(serial, port) is some(previous) {
-      turn == previous
-    } else {
-      every other: Device {
-        if (old self).comeback(other.serial, other.port) is some(earlier) { earlier < turn }
-      }
-    }
-  }
-
-  claim every other: Device {
-    (other.serial == serial and other.port == port)
-      or @comeback(other.serial, other.port) == (old self).comeback(other.serial, other.port)
+    (other.serial == serial and other.port == port) or @is_untouched(other, old self)
   }
 
   if serial.size > @devices.max_serial_size { fail :serial_too_long }

@@ -92,6 +92,37 @@ spec fn Coalescer.is_before(self, device: Device, place: Int) -> Bool {
   @position(device.serial, device.port) is some(at) and at < place
 }
 
+// What `record` does to the window when it accepts an event. The event becomes its device's latest,
+// a device that wasn't waiting joins the end of the line, and only the first event sets a deadline.
+spec fn Coalescer.window_follows_event(
+  self,
+  before: Coalescer,
+  action: Action,
+  serial: [u8],
+  port: u64,
+  now: MonotonicTime,
+) -> Bool {
+  @last_action(serial, port) == some(action)
+    and @remembered_count()
+      == before.remembered_count() + Int(before.remembered_action(serial, port) is none)
+    and @device_count() == before.device_count() + Int(before.last_action(serial, port) is none)
+    and @position(serial, port) == some(before.position(serial, port) else before.device_count())
+    and @has_open_window()
+    and @deadline
+      == if before.has_open_window() { before.deadline } else { some(now + @options().window) }
+}
+
+// Whether everything that can be asked about a device is as it was in `before`.
+spec fn Coalescer.is_untouched(self, device: Device, before: Coalescer) -> Bool {
+  (serial, port) = (device.serial, device.port)
+  @remembered_action(serial, port) == before.remembered_action(serial, port)
+    and @last_action(serial, port) == before.last_action(serial, port)
+    and @position(serial, port) == before.position(serial, port)
+    and @timing(serial, port) == before.timing(serial, port)
+    and @has_detached(serial, port) == before.has_detached(serial, port)
+    and @comeback(serial, port) == before.comeback(serial, port)
+}
+
 // Holding.
 
 // It's none unless holding is on, and the device is remembered.
@@ -159,6 +190,21 @@ pub spec fn Coalescer.is_due_when_time_runs_out(self, closed: MonotonicTime) -> 
     }
 }
 
+// What an accepted event does to its device's hold. A flap starts one, unless one is running. No
+// event ends one.
+spec fn Coalescer.hold_follows_event(
+  self,
+  before: Coalescer,
+  action: Action,
+  serial: [u8],
+  port: u64,
+  now: MonotonicTime,
+) -> Bool {
+  started = if before.is_flap(action, serial, port, now) { some(now) } else { none }
+  @held_since(serial, port) == (before.held_since(serial, port) else started)
+    and if @options().settle_time > 0s { @latest_time(serial, port) == some(now) }
+}
+
 // Replugs.
 
 // Whether replugs are reported, and a device has a detach that no close has dealt with.
@@ -181,6 +227,29 @@ pub spec fn Coalescer.came_back_before(self, a: Device, b: Device) -> Bool {
   @comeback(a.serial, a.port) is some(first)
     and @comeback(b.serial, b.port) is some(second)
     and first < second
+}
+
+// What an accepted event does toward a replug. Only a detach can lead to one, and no later event
+// wipes it out. An attach puts its device behind all that have come back, unless it repeats one
+// that's waiting.
+spec fn Coalescer.replug_follows_event(
+  self,
+  before: Coalescer,
+  action: Action,
+  serial: [u8],
+  port: u64,
+) -> Bool {
+  @has_detached(serial, port)
+      == (before.has_detached(serial, port) or (@options().report_replugs and action is :detach))
+    and if @comeback(serial, port) is some(ticket) {
+      if before.comeback(serial, port) is some(previous) {
+        ticket == previous
+      } else {
+        every other: Device {
+          if before.comeback(other.serial, other.port) is some(earlier) { earlier < ticket }
+        }
+      }
+    }
 }
 
 // The loop that gathers a close's changes.

@@ -61,10 +61,10 @@ pub fn Holds.is_held_at(self, index: Size) -> Bool {
 pub fn Holds.release_all(edit self) {
   claim @releases(old self, _ => true)
 
-  for index in 0..@line.size {
+  for index, edit timing in @timings[..@line.size] {
     invariant @releases(old self, other => other < index)
 
-    @timings[index].held_since = none
+    timing.held_since = none
   }
 }
 
@@ -72,10 +72,9 @@ pub fn Holds.release_all(edit self) {
 pub fn Holds.release_run_out(edit self, now: MonotonicTime) {
   claim @releases(old self, index => (old self).has_run_out(index, now))
 
-  for index in 0..@line.size {
+  for index, edit timing in @timings[..@line.size] {
     invariant @releases(old self, other => other < index and (old self).has_run_out(other, now))
 
-    edit timing = @timings[index]
     since = timing.held_since else continue
     if now - timing.latest >= @settle_time or now - since >= @longest_hold {
       timing.held_since = none
@@ -88,10 +87,9 @@ pub fn Holds.release_detaches_on(edit self, ports: Set<u64>, devices: DeviceTabl
   require devices.size == @line.size
   claim @releases(old self, index => is_detached_on(ports, devices, index))
 
-  for index in 0..@line.size {
+  for index, edit timing in @timings[..@line.size] {
     invariant @releases(old self, other => other < index and is_detached_on(ports, devices, other))
 
-    edit timing = @timings[index]
     if timing.held_since is none or devices.is_attached_at(index) { continue }
     if ports.has(devices.port_at(index)) { timing.held_since = none }
   }

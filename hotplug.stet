@@ -197,9 +197,7 @@ pub fn Coalescer.close(edit self, was_attached: fn(Device) -> Bool) -> List<Chan
   @replugs?.clear()
   @is_open = false
   @deadline = none
-
-  // Joining the lists can allocate, which a window with only attaches needn't pay for.
-  if detaches.is_empty() { attaches } else { detaches + attaches }
+  detaches_first(detaches, attaches)
 }
 
 // Decides what every close reports, whatever the options. It takes one kind of change at a time,
@@ -289,4 +287,11 @@ fn Coalescer.device_at(self, index: Size) -> Device {
   require index < @devices.size
 
   Device { serial: @devices.serial_at(index), port: @devices.port_at(index) }
+}
+
+inline fn detaches_first(take detaches: List<Change>, take attaches: List<Change>) -> List<Change> {
+  claim result == detaches + attaches
+
+  // Joining the lists can allocate, which a close with only attaches needn't pay for.
+  if detaches.is_empty() { attaches } else { detaches + attaches }
 }

@@ -96,10 +96,15 @@ pub fn Coalescer.close_at(
 
   @holds?.release_run_out(now)
   attaches = @changes_of(:attach, was_attached)
-  @holds?.release_detaches_on(Set.of(attaches.map(change => change.device.port)), @devices)
+
+  // The test only saves time.
+  if not attaches.is_empty() {
+    @holds?.release_detaches_on(Set.of(attaches.map(change => change.device.port)), @devices)
+  }
+
   detaches = @changes_of(:detach, was_attached)
   @forget_settled(now)
-  detaches + attaches
+  detaches_first(detaches, attaches)
 }
 
 // Ends the window. The devices that are still held go on waiting, and the others that haven't

@@ -306,6 +306,11 @@ spec fn DeviceTable.is_copy_of(self, index: Int, before: DeviceTable, was: Int) 
     and @state_at(index) == before.state_at(was)
 }
 
+// Whether this is what `put` gives for a table that had this size and capacity.
+pub spec fn Slot.fits(self, size: Int, capacity: Int) -> Bool {
+  if @previous is none { @index == size and size < capacity } else { @index < size }
+}
+
 // Whether these are indexes of a table of this size, with none repeated.
 pub spec fn is_selection(indexes: [u32], size: Int) -> Bool {
   every j in 0..indexes.size {

@@ -23,6 +23,8 @@ pub fn Replugs.new(capacity: u32) -> Replugs {
 
 // Follows an event that the table has just put in `slot`.
 pub inline fn Replugs.record(edit self, slot: Slot, is_attach: Bool) {
+  proved require slot.fits(@comebacks.size, @comebacks.capacity())
+
   edit has_detached = @detached[slot.index]
   has_detached = not is_attach or (slot.previous is not none and has_detached)
   if slot.previous is none { @comebacks.add() }

@@ -190,6 +190,30 @@ pub spec fn Coalescer.is_due_when_time_runs_out(self, closed: MonotonicTime) -> 
     }
 }
 
+// Whether all that has changed since `before` is that some devices are no longer held.
+spec fn Coalescer.only_ends_holds(self, before: Coalescer) -> Bool {
+  @options() == before.options() and every device: Device {
+    (serial, port) = (device.serial, device.port)
+    @remembered_action(serial, port) == before.remembered_action(serial, port)
+      and @position(serial, port) == before.position(serial, port)
+      and @has_detached(serial, port) == before.has_detached(serial, port)
+      and @comeback(serial, port) == before.comeback(serial, port)
+      and @latest_time(serial, port) == before.latest_time(serial, port)
+      and (not @is_held(device) or @held_since(serial, port) == before.held_since(serial, port))
+  }
+}
+
+// Whether the devices that are still waiting were first seen, and came back, in the same orders as
+// they had in `before`.
+spec fn Coalescer.keeps_orders_of(self, before: Coalescer) -> Bool {
+  every a: Device {
+    every b: Device {
+      (not @was_seen_before(a, b) or before.was_seen_before(a, b))
+        and (not @came_back_before(a, b) or before.came_back_before(a, b))
+    }
+  }
+}
+
 // What an accepted event does to its device's hold. A flap starts one, unless one is running. No
 // event ends one.
 spec fn Coalescer.hold_follows_event(

@@ -66,17 +66,7 @@ pub fn Coalescer.close_at(
       == (@is_held(device) and (old self).has_detached(device.serial, device.port))
   }
 
-  claim every a: Device {
-    every b: Device {
-      if @was_seen_before(a, b) { (old self).was_seen_before(a, b) }
-    }
-  }
-
-  claim every a: Device {
-    every b: Device {
-      if @came_back_before(a, b) { (old self).came_back_before(a, b) }
-    }
-  }
+  claim @keeps_orders_of(old self)
 
   // A device is remembered until it has settled, and no longer.
   claim every device: Device {
@@ -95,24 +85,70 @@ pub fn Coalescer.close_at(
   if @holds is none { return @close(was_attached) }
 
   @holds?.release_run_out(now)
-  attaches = @changes_of(:attach, was_attached)
+  prove @only_ends_holds(old self)
+  prove every device: Device { @is_held(device) == (old self).is_within_hold(device, now) }
 
-  // The test only saves time.
-  if not attaches.is_empty() {
-    @holds?.release_detaches_on(Set.of(attaches.map(change => change.device.port)), @devices)
-  }
+  attaches = @changes_of(:attach, was_attached)
+  prove attaches.all(change => change.action is :attach) and (old self).are_in_order(attaches)
+
+  @free_ports_of(attaches)
+  prove @only_ends_holds(old self)
 
   detaches = @changes_of(:detach, was_attached)
+  prove detaches.all(change => change.action is :detach) and (old self).are_in_order(detaches)
+
   @forget_settled(now)
+  prove every port: u64 {
+    attaches.any(change => change.device.port == port) == (detaches + attaches).any(
+      change => change.action is :attach and change.device.port == port
+    )
+  }
+
   detaches_first(detaches, attaches)
+}
+
+// Releases each held detach from a port that one of these attaches is about to take.
+fn Coalescer.free_ports_of(edit self, attaches: [Change]) {
+  claim @only_ends_holds(old self)
+  claim every device: Device {
+    @is_held(device)
+      == ((old self).is_held(device)
+        and not ((old self).last_action(device.serial, device.port) == some(Action.detach)
+          and attaches.any(change => change.device.port == device.port)))
+  }
+
+  // This only saves time.
+  if attaches.is_empty() { return }
+
+  @holds?.release_detaches_on(Set.of(attaches.map(change => change.device.port)), @devices)
 }
 
 // Ends the window. The devices that are still held go on waiting, and the others that haven't
 // settled are only remembered.
 fn Coalescer.forget_settled(edit self, now: MonotonicTime) {
-  require @holds is not none
+  proved require @holds is not none
+  claim not @is_open and @options() == (old self).options()
+  claim every device: Device {
+    (serial, port) = (device.serial, device.port)
+    if (old self).is_unsettled(device, now) {
+      @remembered_action(serial, port) == (old self).remembered_action(serial, port)
+        and @timing(serial, port) == (old self).timing(serial, port)
+    } else {
+      @remembered_action(serial, port) is none
+    }
+  }
 
-  edit holds = @holds else panic("it's required above")
+  claim every device: Device {
+    (serial, port) = (device.serial, device.port)
+    (@position(serial, port) is not none) == @is_held(device)
+      and @has_detached(serial, port)
+        == (@is_held(device) and (old self).has_detached(serial, port))
+  }
+
+  claim @keeps_orders_of(old self)
+  claim @is_due_when_time_runs_out(now)
+
+  edit holds = @holds else panic("holding is on")
   kept = holds.unsettled(now)
   @replugs?.keep(kept.map(index => if holds.is_held_at(index) { some(index) } else { none }))
   holds.keep(kept)
@@ -121,4 +157,19 @@ fn Coalescer.forget_settled(edit self, now: MonotonicTime) {
 
   // Waiting for a window's length lets devices that run out at about the same time share a close.
   @deadline = holds.first_run_out().map(first => max(first, now + @window))
+
+  // `Holds` knows which index runs out first, and the claim asks for a device.
+  prove every index in 0..@devices.size {
+    any device: Device { @devices.index_of(device.serial, device.port) == some(index) }
+  } by {
+    @has_device_at(index)
+  }
+}
+
+proof fn Coalescer.has_device_at(self, index: Size) {
+  require index < @devices.size
+  claim any device: Device { @devices.index_of(device.serial, device.port) == some(index) }
+
+  device = Device { serial: @devices.serial_at(index), port: @devices.port_at(index) }
+  prove @devices.index_of(device.serial, device.port) == some(index)
 }

@@ -35,7 +35,7 @@ pub fn Comebacks.new(capacity: u32) -> Comebacks {
 
 // Adds the table's next entry, which hasn't come back yet.
 pub fn Comebacks.add(edit self) {
-  require @size < @capacity()
+  require @size + 1 < @links.size
   claim @size == old @size + 1 and @capacity() == (old self).capacity()
   claim every index: Int { @ticket(index) == (old self).ticket(index) }
 
@@ -180,9 +180,10 @@ pub fn Comebacks.renumber(edit self, sources: [u32?]) {
   }
 }
 
-pub fn Comebacks.capacity(self) -> Int { @links.size - 1 }
-
 // The claims above are written in terms of these definitions, which are never compiled.
+
+// If a `proved require` called real code for this, an importer couldn't rule out panics.
+pub spec fn Comebacks.capacity(self) -> Int { @links.size - 1 }
 
 // A number that's greater the later an entry came back, or none if it hasn't, or has left.
 pub spec fn Comebacks.ticket(self, index: Int) -> Int? {

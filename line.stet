@@ -32,7 +32,7 @@ pub fn Line.new(capacity: u32) -> Line {
 
 // Adds the table's next entry, which isn't waiting yet.
 pub fn Line.add(edit self) {
-  require @size < @capacity()
+  require @size < @indexes.size
   claim @size == old @size + 1 and @waiting == old @waiting and @capacity() == (old self).capacity()
   claim every index: Int {
     @waiting_position(index) == (old self).waiting_position(index)
@@ -89,7 +89,10 @@ pub fn Line.in_order(self) -> [u32] {
   @indexes[..@size]
 }
 
-pub fn Line.capacity(self) -> Size { @indexes.size }
+// The claims above are written in terms of these definitions, which are never compiled.
+
+// If a `proved require` called real code for this, an importer couldn't rule out panics.
+pub spec fn Line.capacity(self) -> Int { @indexes.size }
 
 pub spec fn Line.position_of(self, index: Int) -> Int {
   require 0 <= index < @size

@@ -215,12 +215,20 @@ inline fn Coalescer.changes_of(
         and @is_news(change, was_attached(change.device)))
   }
 
-  claim @are_in_order(result)
+  claim result.all(change => change.action == action) and @are_in_order(result)
 
   var changes = List<Change>(), index = @first_or_end(action)
   while index < @devices.size {
     invariant index >= @devices.size or @rank(action, index) is not none
     invariant changes.all(change => change.action == action) and @are_in_order(changes)
+
+    // The last invariant implies this one, but can't be used for a `was_attached` that has effects.
+    // Without this, such an importer's release searches for minutes.
+    invariant every change in changes {
+      @is_ranked_before(change, index)
+        and @last_action(change.device.serial, change.device.port) == some(action)
+    }
+
     invariant every change: Change {
       changes.has(change)
         == (change.action == action

@@ -8,7 +8,7 @@ and tell you when one was replugged.
 Add it to your program with `stet add PATH/TO/THIS/FOLDER devices/hotplug`. Then write
 `may reveal`, indented, below its entry in your package.stet, which lets it hash with your secret key.
 
-```stet
+```stet file=window.stet
 import clock
 import devices/hotplug { Coalescer, Device }
 
@@ -71,7 +71,7 @@ To notice a slow flap, `close_at` remembers every device until `settle_time` has
 latest event. While any is remembered there's a `deadline`, even with no new events. Any call to
 `record` or a close can move it, earlier or later, so read it again before each wait.
 
-```stet
+```stet file=manager.stet
 import clock
 import devices/hotplug { Action, Change, Coalescer, Device, Options }
 
@@ -168,7 +168,7 @@ has the hub first. Among a device's events that no close has dealt with, it last
 first attach after its latest detach, or at its first attach if it has no detach. A repeated attach
 moves nothing, and the order is that of recording, whatever the times.
 
-```stet
+```stet file=reset.stet
 import clock
 import devices/hotplug { Coalescer, Device, Options }
 

@@ -1,21 +1,12 @@
 #!/bin/sh
 # Does as importer.sh does, for two managers that turn holding on.
 set -e
-package=$PWD
-scratch=$(mktemp -d)
-trap 'rm -rf "$scratch"' EXIT
-cd "$scratch"
-stet new manager tool empty
-cd manager
-
-# It exits with 3 until the package has its grant.
-stet add "$package" devices/hotplug || [ $? = 3 ]
-echo "  may reveal" >> package.stet
+. test/support/scratch.sh
 
 # README.md's loop, which waits, and so can't say `must terminate`. A release runs its tests, in
 # simulated time.
 printf 'must not panic\n\nimport tasks\n' > src/main.stet
-awk '/^```/ { inside = /stet$/ && ++seen == 2; next } inside' "$package/README.md" >> src/main.stet
+readme_block manager.stet >> src/main.stet
 cat >> src/main.stet <<'END'
 
 // Plays each event at its time. It closes once the manager has nothing left to wait for.

@@ -1,30 +1,20 @@
 #!/bin/sh
-# Adds the package to a new program, as README.md says to, and releases managers there under the
-# strictest `must` lines. An importer proves the package's guards, loops and claims again, and takes
-# less for granted than the package's own `stet prove` does.
+# Releases managers that import the package, under the strictest `must` lines. An importer proves
+# the package's guards, loops and claims again, and takes less for granted than the package's own
+# `stet prove` does.
 set -e
-package=$PWD
-scratch=$(mktemp -d)
-trap 'rm -rf "$scratch"' EXIT
-cd "$scratch"
-stet new manager tool empty
-cd manager
+. test/support/scratch.sh
 
-# It exits with 3 until the package has its grant.
-stet add "$package" devices/hotplug || [ $? = 3 ]
-echo "  may reveal" >> package.stet
-
-# Releases the example with this number in README.md.
+# Releases the example with this name in README.md.
 release_example() {
   printf 'must not panic\nmust terminate\n\n' > src/main.stet
-  awk -v n="$1" '/^```/ { inside = /stet$/ && ++seen == n; next } inside' "$package/README.md" \
-    >> src/main.stet
+  readme_block "$1" >> src/main.stet
   stet release
 }
 
-release_example 1
+release_example window.stet
 [ "$(out/main)" = "attach on port 1" ]
-release_example 3
+release_example reset.stet
 [ "$(out/main)" = "reload the driver on port 1" ]
 
 # A manager that makes every call, with any options, and claims the package's rules of its own code.

@@ -1,20 +1,10 @@
 #!/bin/sh
 # Runs README.md's loop in simulated time, behind drivers that take a while to load and unload.
 set -e
-package=$PWD
-scratch=$(mktemp -d)
-trap 'rm -rf "$scratch"' EXIT
-cd "$scratch"
-stet new manager tool empty
-cd manager
-
-# It exits with 3 until the package has its grant.
-stet add "$package" devices/hotplug || [ $? = 3 ]
-echo "  may reveal" >> package.stet
+. test/support/scratch.sh
 
 # Where the loop prints a change, it calls a driver instead.
-awk '/^```/ { inside = /stet$/ && ++seen == 2; next } inside' "$package/README.md" \
-  | sed 's/Console\.print(.*/_ = Drivers.apply(change)/' > src/manager.stet
+readme_block manager.stet | sed 's/Console\.print(.*/_ = Drivers.apply(change)/' > src/manager.stet
 cat >> src/manager.stet <<'END'
 
 port Drivers {

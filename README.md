@@ -1,78 +1,26 @@
 # hotplug
 Plugging in a hub or jiggling a cable can send a device manager hundreds of attach and detach events
-in a second. This package gathers them for one short window, and hands over only the net changes, so
-the manager sees each device come or go once. A device is a serial number and a port together.
-It can also hold back a device that flaps for longer than a window, until that device settles,
-and tell you when one was replugged.
+in a second. This package sits in front of the manager. It gathers the events for one short window,
+and hands over only the net changes, so the manager sees each device come or go once. If you ask, it
+also holds back a device on a loose cable until it settles, and tells you when one was replugged.
 
-Add it to your program with `stet add PATH/TO/THIS/FOLDER devices/hotplug`. Then write
-`may reveal`, indented, below its entry in your package.stet, which lets it hash with your secret key.
+## Running a manager
+A manager records each event, waits for the window's deadline, closes the window, and applies the
+changes that it gets back. To try one, make a program and add the package to it:
 
-```stet file=window.stet
-import clock
-import devices/hotplug { Coalescer, Device }
-
-fn main() {
-  var coalescer = Coalescer.new(clock.random_key()), attached = Set<Device>()
-
-  coalescer.record(:attach, "keyboard-7F", 1, Clock.monotonic())
-  coalescer.record(:attach, "dongle-C4", 2, Clock.monotonic())
-  coalescer.record(:detach, "dongle-C4", 2, Clock.monotonic())
-
-  // Do this when the window is due. Only the keyboard is reported.
-  for change in coalescer.close(device => attached.has(device)) {
-    match change.action {
-      :attach => attached.add(change.device)
-      :detach => _ = attached.swap_remove(change.device)
-    }
-
-    Console.print("{change.action} on port {change.device.port}")
-  }
-}
+```sh
+stet new manager tool empty
+cd manager
+stet add PATH/TO/THIS/FOLDER devices/hotplug
+echo "  may reveal" >> package.stet
 ```
 
-| Call | What it does |
-|-|-|
-| `Coalescer.new(key, options)` | Allocates the table. Keep the 32-byte key secret: it stops hostile serial numbers from crowding one bucket. Every byte counts, so a 16-byte secret can go in either half, or in both. |
-| `record(action, serial, port, now)` | Adds an event. The first one opens a window. It fails with `:overflow` or `:serial_too_long`, and then changes nothing. |
-| `deadline`, `is_due(now)` | Say when to close the window. The package has no timer, so wait for your next event or the deadline, whichever is first. |
-| `close(was_attached)` | Ends the window, and returns its changes in a new list, detaches first. `was_attached` says whether you have a device, counting every earlier window's changes. It releases and forgets every device. |
-| `close_at(now, was_attached)` | The timed close. It's like `close`, but leaves out the devices that stay held, and remembers those that haven't settled. With holding off, the two are the same. |
-| `held_devices()` | Lists the devices that are held, in the order of their earliest events that no close has dealt with. |
-
-Catch both refusals, or one hostile device can stop your manager. After an `:overflow`, call
-`close` and record the event again. It then always fits. After `:serial_too_long`, log the event and
-go on. demo/main.stet is a manager that does both. It plays a made-up burst, so it has no timer.
-
-| Option | Default | Meaning |
-|-|-|-|
-| `window` | 100ms | How long after its first event a window is due |
-| `capacity` | 1024 | How many different devices can be tracked at once, counting those that are remembered |
-| `max_serial_size` | 378 | The longest serial number, in bytes. The default fits any USB string, as UTF-8 |
-| `settle_time` | 0s | How long a flapping device has to be quiet to be released. Zero or less turns holding off |
-| `longest_hold` | 5s | How long after the flap that began its hold a device is released anyway |
-| `report_replugs` | false | Whether to report a device of yours that detaches and then attaches again. It also changes the order of attaches |
-
-The table takes about `capacity * (max_serial_size + 48)` bytes. For each device, holding adds at
-most 32, and replugs add 9. In bench/main.stet, recording an event with a 16-byte serial number
-took 20 to 60 ns among 127 devices, and 100 to 230 ns among a million, with holding and replugs off
-or on. To build that or the demo, run `stet build bench/main.stet -o tmp/bench` or
-`stet build demo/main.stet -o tmp/demo`.
-
-## Holding back a loose cable
-A device *flaps* when an event reverses its previous one, less than `settle_time` after it. It's
-then held, and no other device waits for it. `close_at` releases it when any of these is true, and
-reports its latest event if that's news to you.
-- `settle_time` has passed since its latest event.
-- `longest_hold` has passed since the flap that began its hold.
-- Its latest event is a detach, and this close reports an attach on its port.
-
-To notice a slow flap, `close_at` remembers every device until `settle_time` has passed since its
-latest event. While any is remembered there's a `deadline`, even with no new events. Any call to
-`record` or a close can move it, earlier or later, so read it again before each wait.
+`stet add` says that it isn't ready until the package has that last line, which lets it hash with
+your secret key. Now save this as src/main.stet, and run `stet run`.
 
 ```stet file=manager.stet
 import clock
+import tasks
 import devices/hotplug { Action, Change, Coalescer, Device, Options }
 
 data Event { action: Action, serial: List<u8>, port: u64 }
@@ -84,6 +32,7 @@ port Bus {
 }
 
 fn manage() {
+  // A settle time turns on holding, which is for loose cables. Leave it out to just coalesce.
   options = Options { settle_time: 500ms }
   var coalescer = Coalescer.new(clock.random_key(), options), attached = Set<Device>()
   var catch_up_until = MonotonicTime.distant_past()
@@ -108,7 +57,7 @@ fn manage() {
         match refusal {
           :overflow => {
             // Only the plain close is sure to make room.
-            release_all(edit coalescer, edit attached)
+            close_and_apply(edit coalescer, edit attached)
             record_now(edit coalescer, event)
           }
           :serial_too_long => Log.line("ignored a device on port {event.port}: {refusal}")
@@ -119,7 +68,7 @@ fn manage() {
     }
   }
 
-  release_all(edit coalescer, edit attached)
+  close_and_apply(edit coalescer, edit attached)
 }
 
 // This reads the clock itself, since a time from before `apply` could open a window that's overdue.
@@ -127,7 +76,7 @@ fn record_now(edit coalescer: Coalescer, event: Event) {
   coalescer.record(event.action, event.serial, event.port, Clock.monotonic())
 }
 
-fn release_all(edit coalescer: Coalescer, edit attached: Set<Device>) {
+fn close_and_apply(edit coalescer: Coalescer, edit attached: Set<Device>) {
   changes = coalescer.close(device => attached.has(device))
   apply(edit attached, changes)
 }
@@ -142,31 +91,108 @@ fn apply(edit attached: Set<Device>, changes: [Change]) {
     Console.print("{change.action} on port {change.device.port}")
   }
 }
+
+// This stands in for a real bus. It plays each event at its time, and closes once the manager has
+// nothing left to wait for.
+type ScriptedBus { start: MonotonicTime, script: Deque<(Duration, Event)> = Deque() }
+
+fn ScriptedBus.add(edit self, after: Duration, action: Action, serial: Str, port: u64) {
+  @script.push_back((after, Event { action, serial: serial.bytes, port }))
+}
+
+ScriptedBus is Bus {
+  fn next(edit self, until: MonotonicTime?) -> Bus.next {
+    due = @script.first().map(((after, _)) => @start + after)
+    wake = due else until else return :closed
+    _ = tasks.sleep(min(wake, until else wake) - Clock.monotonic())
+    if due is none or Clock.monotonic() < wake { return :quiet }
+    (_, event) = @script.pop_front() else return :closed
+    :event(event)
+  }
+}
+
+fn main() {
+  var bus = ScriptedBus { start: Clock.monotonic() }
+  bus.add(0ms, :attach, "disk", 2)
+  bus.add(10ms, :detach, "disk", 2)
+  bus.add(20ms, :attach, "disk", 2)
+  bus.add(50ms, :attach, "keyboard", 1)
+  bus.add(1000ms, :attach, "dongle", 3)
+  bus.add(1010ms, :detach, "dongle", 3)
+  bus.add(2000ms, :detach, "keyboard", 1)
+  with Bus = edit bus { manage() }
+}
 ```
 
-Events queue up while you load and unload drivers. If you write your own loop, take care of these.
-- **Read the clock just before each `record`,** including the one after an overflow. A time from
-  before you applied changes opens a window that's overdue already. Each queued event then gets a
-  close of its own, and nothing is coalesced. Don't use the bus's own time stamps either, if you ask
-  `is_due` by the clock.
-- **Ask `is_due` after every wait, before you record the event.** If you only close when the bus is
-  quiet, a busy one can put that off for ever.
-- **If a close leaves devices held, record what's queued before the next one.** Their settle times
-  run on while you're busy, so a cable that's still jiggling would be released as settled. Allow one
-  window for that, counted from when you're free, and no longer.
+It runs for under three seconds, and prints this. The two warnings go to standard error.
+
+```text file=manager.out
+attach on port 1
+port 2 may be loose
+attach on port 2
+port 3 may be loose
+detach on port 1
+```
+
+The keyboard is reported when the first window closes. The disk bounced, so it's held back until it
+has settled, and then gives one attach. The dongle came and went, so it gives no change at all. For
+your own manager, replace `ScriptedBus` with your bus, and load and unload drivers in `apply`.
+
+## Windows and changes
+A *device* is a serial number and a port together. The serial number is any bytes, and the port is a
+64-bit number that you choose, such as a packed bus path.
+
+The first event after a close opens a *window*, and sets a deadline that later events don't move.
+Each event then *waits* until a close deals with it. A close looks at the latest event of each
+device that has any waiting, and reports it as a *change* if it's news to you. An attach is news if
+you don't have the device, and a detach is news if you do.
+
+| Call | What it does |
+|-|-|
+| `Coalescer.new(key, options)` | Allocates the table of devices. Keep the 32-byte key secret, since it stops hostile serial numbers from crowding one of the table's buckets. Every byte counts, so a 16-byte secret can go in either half, or in both. |
+| `record(action, serial, port, now)` | Adds an event, or refuses it and changes nothing. |
+| `deadline`, `is_due(now)` | Say when to close the window. The package has no timer, so wait for your next event or the deadline, whichever is first. |
+| `close(was_attached)` | The plain close. It ends the window, returns its changes in a new list, and forgets every device. `was_attached` says whether you have a device, counting every earlier window's changes. |
+| `close_at(now, was_attached)` | The timed close, which can hold devices back, as the next section says. With holding off, it's the same as `close`. |
+| `held_devices()` | Lists the devices that are being held back. |
+
+`record` refuses an event in two cases. Catch both, or one hostile device can stop your manager.
+- It fails with `:serial_too_long` if the serial number is longer than `max_serial_size`. Log the
+  event, and go on.
+- It fails with `:overflow` if the device is new and the table is at its `capacity`. Call `close`,
+  and record the event again. It then always fits.
+
+| Option | Default | Meaning |
+|-|-|-|
+| `window` | 100ms | How long after its first event a window is due |
+| `capacity` | 1024 | How many different devices the table has room for |
+| `max_serial_size` | 378 | The longest serial number, in bytes. The default fits any USB string, as UTF-8 |
+| `settle_time` | 0s | How long a device on a loose cable has to be quiet. Zero or less turns holding off |
+| `longest_hold` | 5s | How long such a device is held back, if it never is quiet |
+| `report_replugs` | false | Whether to report a device of yours that detaches and then attaches again |
+
+## Holding back a loose cable
+Holding is on if `settle_time` is more than zero. A device *flaps* when an event reverses its
+previous one, less than `settle_time` after it. That starts a *hold*, unless one is running. A timed
+close doesn't mention a held device, whose events go on waiting, and no other device waits for it.
+
+Only a close ends a hold, and it then reports the device as usual. `close` ends every hold, and
+`close_at` ends one when any of these is true:
+- `settle_time` has passed since the device's latest event.
+- `longest_hold` has passed since the flap that began the hold.
+- The device's latest event is a detach, and this close reports an attach on its port.
+
+To notice a slow flap, `close_at` *remembers* every device until `settle_time` has passed since its
+latest event. A remembered device keeps its room in the table, and while there's one there's a
+deadline, even with no new events. That's the first moment at which a device's `settle_time` or
+`longest_hold` runs out, but no sooner than one window after the close.
 
 ## Reloading a driver after a reset
 A device that resets drops off the bus and comes back, which leaves its driver with a dead handle.
-With `report_replugs` on, either close reports that as a *replug*: an attach whose `is_replug` is
-true. You get one when you have the device, its latest event is an attach, and it has a detach that
-no close has dealt with. However often it bounced, that's one replug. In the order of changes, and
-in releasing a held detach on its port, it counts as an attach.
-
-With `report_replugs` on, a close lists all its attaches, marked or not, in the order that their
-devices *last came back*. So if your bus finds a hub before its devices, a close that reports both
-has the hub first. Among a device's events that no close has dealt with, it last came back at the
-first attach after its latest detach, or at its first attach if it has no detach. A repeated attach
-moves nothing, and the order is that of recording, whatever the times.
+With `report_replugs` on, either close reports that as a *replug*, which is an attach whose
+`is_replug` is true. You get one when you have the device, its latest event is an attach, and it has
+a detach waiting. However often it bounced, that's one replug. Wherever this page speaks of the
+attaches that a close reports, that includes replugs.
 
 ```stet file=reset.stet
 import clock
@@ -191,6 +217,36 @@ fn main() {
 }
 ```
 
+```text file=reset.out
+reload the driver on port 1
+```
+
+## The order of changes
+A close lists all its detaches before all its attaches, so that a port is free before another device
+takes it. Within each kind, devices come in the order of their earliest waiting events. So do those
+in `held_devices`.
+
+With `report_replugs` on, the attaches come instead in the order that their devices *last came
+back*. Among a device's waiting events, that's the first attach after its latest detach, or its
+first attach if it has no detach. So a repeated attach moves nothing, and if your bus finds a hub
+before its devices, a close that reports both has the hub first.
+
+Both orders go by when you recorded the events, whatever times you gave them.
+
+## Writing your own loop
+Events queue up while you load and unload drivers, so take care of these, as the loop above does.
+- **Read the clock just before each `record`,** including the one after an overflow. A time from
+  before you applied changes opens a window that's overdue already. Each queued event then gets a
+  close of its own, and nothing is coalesced. Don't use the bus's own time stamps either, if you ask
+  `is_due` by the clock.
+- **Read `deadline` again before each wait.** Any call to `record` or a close can move it, earlier
+  or later.
+- **Ask `is_due` after every wait, before you record the event.** If you only close when the bus is
+  quiet, a busy one can put that off for ever.
+- **If a close leaves devices held, catch up with the queue before the next one.** Their settle
+  times run on while you're busy, so a cable that's still jiggling would be released as settled.
+  Allow one window for that, counted from when you're free, and no longer.
+
 ## Limits
 - **An attach and then a detach don't always cancel.** If you already had the device, the detach is
   reported, or you'd keep a device that's gone.
@@ -200,16 +256,14 @@ fn main() {
 - **A replug needs its detach.** If the bus loses that, or it's refused and you don't record it
   again, the attach looks like a repeat, and is silent.
 - **A device can be reported before its hub.** The package doesn't know which device is behind which
-  hub. It promises only that detaches come before attaches, each in the order of its device's
-  earliest event that no close has dealt with. A close deals with all that it doesn't leave held.
-  With `report_replugs` on, attaches are in the order of coming back instead. A hub then follows any
+  hub, and promises only the order above. With `report_replugs` on, a hub that bounces follows any
   of its devices that the bus doesn't bring back after it.
 - **Events cancel, and are put in order, only within a window or a hold.** If a deadline or an
   overflow falls between two events, you can hear of a device that came and went, or of an attach
   before the detach that frees its port.
-- **A device whose events cancel out keeps its room until the window is closed.** Choose a `capacity`
-  for every device that may have an event in one window. If more than that bounce in turn, each
-  window overflows, and nothing may be coalesced.
+- **A device whose events cancel out keeps its room until the window is closed.** Choose a
+  `capacity` for every device that may have an event in one window. If more than that bounce in
+  turn, each window overflows, and nothing may be coalesced.
 - **If you queue changes, `was_attached` must count what's queued.** Otherwise, while a device's
   attach is in your queue, its detach is dropped with no warning, and you keep a device that's gone.
 
@@ -226,7 +280,7 @@ With holding on, there are these too.
   brings no release nearer.
 - **A cable that never settles can still give a change** each time that `longest_hold` runs out. One
   whose reversals are `settle_time` or more apart is never held.
-- **An arrival can come before a held departure from another port.** So a device that moves can be
+- **An attach can come before a held detach from another port.** So a device that moves can be
   on two ports for a while, and the devices behind a held hub can be reported without it.
 - **Remembered devices take up room.** Choose a `capacity` for every device that may have an event
   within `settle_time` and two windows, plus the time that you may spend applying a close's changes.
@@ -236,10 +290,39 @@ With holding on, there are these too.
   event. In the benchmark, that was 75 ns each among 128 devices, and 380 ns among a million. With a
   `window` of zero, you pay it at every event.
 
+## Memory and speed
+The table takes about `capacity * (max_serial_size + 48)` bytes. For each device, holding adds at
+most 32, and replugs add 9. In bench/main.stet, recording an event with a 16-byte serial number
+took 20 to 60 ns among 127 devices, and 100 to 230 ns among a million, with holding and replugs off
+or on. To build it, run `stet build bench/main.stet -o tmp/bench`.
+
+demo/main.stet plays a larger burst at made-up times, with holding off. To build it, run
+`stet build demo/main.stet -o tmp/demo`.
+
 ## What's proved
-The first three lists are about a manager, and their claims are in proved.stet. They apply if:
+**These hold of each call,** however the manager behaves:
+- `record` refuses an event in exactly the two cases above, and a refusal changes nothing. Recording
+  an event changes nothing about any other device.
+- The first event after a close sets the deadline, and later events don't move it.
+- A close reports exactly the changes and replugs that are described above, and no device twice.
+  With `report_replugs` off, it marks no change as a replug.
+- Holds start and end, devices are remembered, and `close_at` sets the deadline, exactly as "Holding
+  back a loose cable" says. `close` leaves no device held or remembered, and `held_devices` lists
+  just the held devices, each once.
+- Each call does its part of "The order of changes". An event gives its device the right position, a
+  close and `held_devices` go by those positions, and a timed close keeps the order of the devices
+  that stay held.
+- In every window, a device's bucket comes from SipHash-1-3 of its whole port and serial number,
+  keyed with the first 16 bytes of the SHA-256 of your whole key. There are at least twice as many
+  buckets as `capacity`.
+- `record` never allocates or frees memory, and always ends.
+- No call panics, unless memory runs out in `new`, `held_devices` or a close, or your own
+  `was_attached` panics.
+
+The other three lists are about a manager's whole run, and their claims are in proved.stet. They
+apply if:
 - The manager starts with any Set of devices, and changes it only by applying each close's changes.
-  One that also finds or drops devices by itself has only the last list, on single calls.
+  One that also finds or drops devices by itself has only the list above.
 - It handles refusals as described above.
 - The device's serial number fits `max_serial_size`. A longer one is never reported, even if you
   have that device and it detaches. It affects no other device.
@@ -250,11 +333,8 @@ The first three lists are about a manager, and their claims are in proved.stet. 
 - A device that wasn't attached, and whose last event in a window is a detach, isn't mentioned. One
   that really came or went is.
 - A window mentions a device at most once, and only if it came, went or was replugged.
-- A window reports a replug exactly when `report_replugs` is on, and a device that the manager has
-  detaches in that window and ends it attached.
-- All of a window's detaches come before all of its attaches. Each kind comes in the order that its
-  devices were first seen in the window, except that with `report_replugs` on, attaches come in the
-  order that their devices last came back.
+- A window's replugs, and the order of its changes, are those that the rules above give for its raw
+  events.
 - `is_due` turns true one window's length after the first event that was accepted, whatever events
   follow, and stays true until the window is closed.
 
@@ -264,8 +344,8 @@ The first three lists are about a manager, and their claims are in proved.stet. 
 - If the events' times don't run backwards, and the manager makes a timed close at each deadline, no
   hold outlasts `longest_hold` by more than two windows. A negative length counts as zero.
 - A timed close doesn't mention a device that it leaves held.
-- Before an arrival in a timed close, the manager has heard of every device that went, except those
-  that stay held. None of those was on the arrival's port.
+- Before an attach in a timed close, the manager has heard of every device that went, except those
+  that stay held. None of those was on the attach's port.
 - The deadline after a timed close is later than that close, so the manager doesn't spin.
 
 **With `report_replugs` on,** and holding off or on:
@@ -275,34 +355,6 @@ The first three lists are about a manager, and their claims are in proved.stet. 
   manager got it, and since its last replug.
 - A close never reverses the order in which the bus last brought two devices back, however many
   closes they were held through. Refused events don't count.
-
-**Of single calls,** however the manager behaves:
-- `record` refuses an event exactly when its serial number is too long, or its device is new and the
-  table is at capacity, counting remembered devices. A refusal changes nothing.
-- The first event after a close sets the deadline, and later events don't move it.
-- An event starts a hold exactly when it's a flap and no hold is running. It never ends or restarts
-  one, and affects no other device.
-- `close_at` releases exactly the devices that meet one of the three rules under "Holding back a
-  loose cable".
-- A close reports a device's latest event exactly when no earlier close has dealt with that event,
-  the device isn't left held, and it's news to you or a replug. No device is reported twice.
-- With `report_replugs` off, neither close marks a change as a replug.
-- A close lists detaches first. Within each kind, a device's place is that of its earliest event
-  that no close has dealt with. `held_devices` lists just the held devices, each once, in the order
-  of those events.
-- With `report_replugs` on, attaches have an order of their own instead. An attach puts its device
-  last in it, unless the device's latest event is an attach that no close has dealt with. No event
-  moves another device, and a timed close keeps the order of those that stay held.
-- `close_at` remembers exactly the devices whose settle time hasn't passed, and none with holding
-  off. The deadline is then the first moment at which one's settle time or longest hold runs out,
-  but no sooner than a window after the close. If none is remembered, there's no deadline.
-- `close` leaves no device held or remembered.
-- In every window, a device's bucket comes from SipHash-1-3 of its whole port and serial number,
-  keyed with the first 16 bytes of the SHA-256 of your whole key. There are at least twice as many
-  buckets as `capacity`.
-- `record` never allocates or frees memory, and always ends.
-- No call panics, unless memory runs out in `new`, `held_devices` or a close, or your own
-  `was_attached` panics.
 
 ## Where the proofs stop
 - That nobody can crowd a bucket without the key isn't proved. It rests on SipHash-1-3 and SHA-256,
@@ -330,10 +382,10 @@ The first three lists are about a manager, and their claims are in proved.stet. 
   of small tables only.
 - A program that says `must not panic` and `must terminate` can add the package, and be released.
 - A refusal's message names the option that caused it.
+- Both examples print what's shown.
 - The loop above gives one change for a loose cable, and handles both refusals. Behind drivers that
   take up to six seconds, its changes take account of every event that queued up, and a busy bus
   puts off a close by no more than the window that it has to catch up.
-- The example of a reset reloads its driver.
 - The demo's manager loses no event whose serial number fits, and logs the others.
 - The benchmark's windows of up to a million devices give the right changes. The figures for time
   and memory above aren't checked.

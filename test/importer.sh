@@ -5,17 +5,11 @@
 set -e
 . test/support/scratch.sh
 
-# Releases the example with this name in README.md.
-release_example() {
-  printf 'must not panic\nmust terminate\n\n' > src/main.stet
-  readme_block "$1" >> src/main.stet
-  stet release
-}
-
-release_example window.stet
-[ "$(out/main)" = "attach on port 1" ]
-release_example reset.stet
-[ "$(out/main)" = "reload the driver on port 1" ]
+printf 'must not panic\nmust terminate\n\n' > src/main.stet
+readme_block reset.stet >> src/main.stet
+stet release
+shown=$(readme_block reset.out)
+[ "$(out/main)" = "$shown" ]
 
 # A manager that makes every call, with any options, and claims the package's rules of its own code.
 cat > src/main.stet <<'END'

@@ -1,56 +1,109 @@
 #!/bin/sh
-# Runs README.md's loop in simulated time, behind drivers that take a while to load and unload.
+# Releases README.md's manager, and tests its loop in simulated time, behind quick and slow drivers.
 set -e
 . test/support/scratch.sh
 
-# Where the loop prints a change, it calls a driver instead.
-readme_block manager.stet | sed 's/Console\.print(.*/_ = Drivers.apply(change)/' > src/manager.stet
-cat >> src/manager.stet <<'END'
+# It waits, so it can't say `must terminate`.
+readme_block manager.stet > "$scratch/shown.stet"
+{ printf 'must not panic\n\n'; cat "$scratch/shown.stet"; } > src/main.stet
+stet release
+out/main
+
+# For the tests, the loop calls a driver after it prints each change.
+sed 's/^\( *\)Console\.print(.*/&\n\1_ = Drivers.apply(change)/' "$scratch/shown.stet" \
+  > src/main.stet
+readme_block manager.out > src/shown.txt
+cat >> src/main.stet <<'END'
 
 port Drivers {
   apply(change: Change) within forever -> done
 }
+
+type QuickDrivers {}
+
+QuickDrivers is Drivers {
+  fn apply(self, _change: Change) -> Drivers.apply { :done }
+}
+
+default Drivers = QuickDrivers {}
 END
-cat > src/manager.tests <<'END'
+cat > src/main.tests <<'END'
 // Times are in milliseconds, and each port has one device.
 
 import random
 import sim
-import system { FakeLog }
-import tasks
+import system { FakeLog, FakeStdout }
+
+const shown: [u8] = embed "shown.txt"
+
+test "the example prints what README.md shows" {
+  sim.set_max_delay(0ms)
+  var stdout = FakeStdout.new(), log = FakeLog.new()
+  code = with Console = edit stdout, Log = edit log { main() }
+  expect code == 0
+  lines = shown.utf8_lossy().lines().map(line => copy line)
+  expect printed_to(stdout) == lines.filter(line => not line.contains("loose"))
+  expect log.lines == lines.filter(line => line.contains("loose"))
+}
+
+fn printed_to(stdout: FakeStdout) -> List<Text> {
+  stdout.out.utf8_lossy().lines().map(line => copy line)
+}
 
 data Raw { ms: Int, action: Action, port: Int, serial: Text = "pen" }
+
+fn bus_of(script: List<Raw>) -> ScriptedBus {
+  var bus = ScriptedBus { start: Clock.monotonic() }
+  for raw in script.sorted_by(raw => raw.ms) {
+    bus.add(1ms * raw.ms, raw.action, raw.serial, u64(raw.port))
+  }
+
+  bus
+}
+
+// Returns what the manager printed, and what it logged.
+fn output_of(script: List<Raw>) -> (List<Text>, List<Text>) {
+  var stdout = FakeStdout.new(), log = FakeLog.new()
+  with Bus = bus_of(script), Console = edit stdout, Log = edit log { manage() }
+  (printed_to(stdout), log.lines)
+}
+
+test "a loose cable gives one change, and no other device waits for it" {
+  (printed, logged) = output_of(jiggle(1, 0, 1980) + [Raw { ..mouse[0], ms: 250 }])
+  expect printed == ["attach on port 2", "attach on port 1"]
+  expect Set.of(logged).keys() == ["port 1 may be loose"]
+}
+
+test "an overflow loses no event, and a serial number that's too long stops nothing" {
+  too_long = Raw { ms: 0, action: :attach, port: 9999, serial: "x".repeat(379) }
+  crowd = List.filled_by(1025, port => Raw { ms: port / 4, action: :attach, port })
+  (printed, logged) = output_of([too_long] + crowd)
+  expect printed == List.filled_by(1025, port => "attach on port {port}")
+  expect logged.size == 1 and logged[0].contains("port 9999")
+}
 
 // `as_of` is when the bus last answered, which is when the change's close was made.
 data Applied { action: Action, port: Int, as_of: Int }
 
-// Its bus hands over a queued event at once, and closes when there's nothing left to wait for.
-type Machine {
-  start: MonotonicTime,
-  script: Deque<Raw>,
+// Takes time to hand over each of its bus's events, and to apply each change.
+type SlowMachine {
+  bus: ScriptedBus,
   change_takes: Int,
   event_takes: Int,
   answered: Int = 0,
   applied: List<Applied> = [],
 }
 
-fn Machine.now(self) -> Int { (Clock.monotonic() - @start).ms() }
-
-Machine is Bus {
+SlowMachine is Bus {
   fn next(edit self, until: MonotonicTime?) -> Bus.next {
-    due = @script.first().map(raw => @start + 1ms * raw.ms)
-    wake = due else until else return :closed
-    _ = tasks.sleep(min(wake, until else wake) - Clock.monotonic())
-    @answered = @now()
-    if due is none or Clock.monotonic() < wake { return :quiet }
-    raw = @script.pop_front() else return :closed
-    _ = tasks.sleep(1ms * @event_takes)
-    @answered = @now()
-    :event(Event { action: raw.action, serial: raw.serial.bytes, port: u64(raw.port) })
+    answer = @bus.next(until)
+    if answer is :event(_) { _ = tasks.sleep(1ms * @event_takes) }
+    @answered = (Clock.monotonic() - @bus.start).ms()
+    answer
   }
 }
 
-Machine is Drivers {
+SlowMachine is Drivers {
   fn apply(edit self, change: Change) -> Drivers.apply {
     port = Int(change.device.port)
     @applied.push(Applied { action: change.action, port, as_of: @answered })
@@ -62,9 +115,8 @@ Machine is Drivers {
 fn run(change_takes: Int, script: List<Raw>, event_takes: Int = 0) -> List<Applied> {
   // The scripts have events just as a deadline falls, so only the machine may take time.
   sim.set_max_delay(0ms)
-  var machine = Machine { start: Clock.monotonic(), script: Deque(), change_takes, event_takes }
-  for raw in script.sorted_by(raw => raw.ms) { machine.script.push_back(raw) }
-  with Bus, Drivers = edit machine, Log = FakeLog.new() { manage() }
+  var machine = SlowMachine { bus: bus_of(script), change_takes, event_takes }
+  with Bus, Drivers = edit machine, Console = FakeStdout.new(), Log = FakeLog.new() { manage() }
   machine.applied
 }
 
@@ -157,4 +209,4 @@ test "devices that were reported long ago leave room for those that queued up be
   expect play(each(0, 1), burst(:attach, 5000, 1000, 0, gap: 0) + comers) == attaches(5000, 1000)
 }
 END
-stet test --thorough src/manager.tests
+stet test --thorough src/main.tests

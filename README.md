@@ -140,10 +140,11 @@ your own manager, replace `ScriptedBus` with your bus, and load and unload drive
 
 ## Windows and changes
 A *device* is a serial number and a port together. The serial number is any bytes, and the port is a
-64-bit number that you choose, such as a packed bus path.
+64-bit number that you choose, such as a packed bus path. So a device that moves detaches from one
+port, and attaches to another.
 
 The first event after a close opens a *window*, and sets a deadline that later events don't move.
-Each event then *waits* until a close deals with it. A close looks at the latest event of each
+Each event then *waits* for the next close. A close looks at the latest event of each
 device that has any waiting, and reports it as a *change* if it's news to you. An attach is news if
 you don't have the device, and a detach is news if you do.
 
@@ -151,7 +152,7 @@ you don't have the device, and a detach is news if you do.
 |-|-|
 | `Coalescer.new(key, options)` | Allocates the table of devices. Keep the 32-byte key secret, since it stops hostile serial numbers from crowding one of the table's buckets. Every byte counts, so a 16-byte secret can go in either half, or in both. |
 | `record(action, serial, port, now)` | Adds an event, or refuses it and changes nothing. |
-| `deadline`, `is_due(now)` | Say when to close the window. The package has no timer, so wait for your next event or the deadline, whichever is first. |
+| `deadline`, `is_due(now)` | Say when to close the window. The deadline is none while no close is needed. The package has no timer, so wait for your next event or the deadline, whichever is first. |
 | `close(was_attached)` | The plain close. It ends the window, returns its changes in a new list, and forgets every device. `was_attached` says whether you have a device, counting every earlier window's changes. |
 | `close_at(now, was_attached)` | The timed close, which can hold devices back, as the next section says. With holding off, it's the same as `close`. |
 | `held_devices()` | Lists the devices that are being held back. |

@@ -1,9 +1,9 @@
 // Laws about whole windows, each stated on a function that makes the real calls. This file is only
 // here for its proofs, and the package's users can't import it.
 
-import ./hotplug { Action, Change, Coalescer, Device }
+part proofs/manager, proofs/terms
 
-pub data Event { action: Action, device: Device, time: MonotonicTime }
+import ./hotplug { Action, Change, Coalescer, Device }
 
 // The plain version: a manager that's given every raw event, one at a time.
 pub fn replay(previous: Set<Device>, events: [Event]) -> Set<Device> {
@@ -55,13 +55,7 @@ pub fn replay_coalesced(
     }
 
     if coalescer.is_due(event.time) { close_and_apply(edit coalescer, edit attached) }
-    coalescer.record(
-      event.action, event.device.serial, event.device.port, event.time,
-    ) catch refusal {
-      if refusal is :serial_too_long { continue }
-      close_and_apply(edit coalescer, edit attached)
-      coalescer.record(event.action, event.device.serial, event.device.port, event.time)
-    }
+    record_or_make_room(edit coalescer, edit attached, event)
   }
 
   close_and_apply(edit coalescer, edit attached)
@@ -353,16 +347,6 @@ pub fn run_on_time(
   attached
 }
 
-pub type Step = event(Event) | timed_close(MonotonicTime) | close
-
-pub data Drivers {
-  attached: Set<Device>,
-  // The devices that have detached while the manager had them, with no detach or replug since.
-  dead: Set<Device> = Set(),
-  // Whether a replug has ever come for a device whose handle wasn't dead.
-  has_reloaded_for_nothing: Bool = false,
-}
-
 // Replugs leave no handle dead, and reload no driver for nothing. This runs any events and closes,
 // in any order and at any times. Events that are refused count for nothing.
 pub fn run_with_drivers(
@@ -409,12 +393,6 @@ pub fn run_with_drivers(
   }
 
   drivers
-}
-
-pub data LastClose {
-  changes: List<Change>,
-  // The step at which the bus last brought each device back, unless a close has dealt with that.
-  came_back: Map<Device, Int>,
 }
 
 // With replugs on, a close never reverses the order in which the bus last brought two devices back.
@@ -470,231 +448,4 @@ pub fn run_and_close(
   }
 
   LastClose { changes, came_back }
-}
-
-fn Drivers.hear(edit self, changes: [Change]) {
-  proved require changes.all_distinct(change => change.device)
-  proved require every change in changes {
-    if change.is_replug { change.action is :attach and @attached.has(change.device) }
-  }
-
-  claim @has_reloaded_for_nothing
-    == (old @has_reloaded_for_nothing
-      or changes.any(change => change.is_replug and not (old @dead).has(change.device)))
-  claim every device: Device {
-    @dead.has(device) == ((old @dead).has(device) and not ends_handle(changes, device))
-  }
-
-  claim every device: Device {
-    @attached.has(device)
-      == (changes.has(Change { action: :attach, device })
-        or ((old @attached).has(device) and not changes.has(Change { action: :detach, device })))
-  }
-
-  if changes.any(change => change.is_replug and not @dead.has(change.device)) {
-    @has_reloaded_for_nothing = true
-  }
-
-  @dead.retain(device => not ends_handle(changes, device))
-  apply(edit @attached, changes)
-}
-
-fn ends_handle(changes: [Change], device: Device) -> Bool {
-  changes.has(Change { action: :detach, device })
-    or changes.has(Change { action: :attach, device, is_replug: true })
-}
-
-// Makes a timed close at each deadline up to `end`, or at once if a deadline has passed already.
-fn wait_until(
-  edit coalescer: Coalescer,
-  edit attached: Set<Device>,
-  present: MonotonicTime,
-  end: MonotonicTime,
-) {
-  proved require is_on_time(coalescer, present)
-  claim coalescer.options() == (old coalescer).options()
-  claim is_on_time(coalescer, present) and not coalescer.is_due(end)
-
-  while coalescer.deadline is some(deadline) and deadline <= end {
-    // Each close leaves the next one due in time.
-    invariant coalescer.options() == (old coalescer).options() and is_on_time(coalescer, present)
-
-    now = max(deadline, present)
-    changes = coalescer.close_at(now, device => attached.has(device))
-    apply(edit attached, changes)
-
-    // A hold that's left can't have run out, so the next close is within a window of its end.
-    spec options = coalescer.options()
-    prove every device: Device {
-      if coalescer.held_since(device.serial, device.port) is some(since) {
-        now - since < options.longest_hold
-          and coalescer.runs_out_by(device, max(since + options.longest_hold, now + options.window))
-      }
-    }
-  }
-}
-
-// Closes the window, and applies its changes.
-fn close_and_apply(edit coalescer: Coalescer, edit attached: Set<Device>) {
-  claim coalescer.is_empty() and coalescer.options() == (old coalescer).options()
-  claim every device: Device {
-    attached.has(device) == will_be_attached(old coalescer, old attached, device)
-  }
-
-  changes = coalescer.close(device => attached.has(device))
-  apply(edit attached, changes)
-}
-
-fn close_and_apply_at(edit coalescer: Coalescer, edit attached: Set<Device>, now: MonotonicTime) {
-  claim coalescer.options() == (old coalescer).options()
-  claim is_only_delayed(old coalescer, old attached, coalescer, attached)
-  claim every device: Device {
-    coalescer.is_held(device) or coalescer.last_action(device.serial, device.port) is none
-  }
-
-  changes = coalescer.close_at(now, device => attached.has(device))
-  apply(edit attached, changes)
-}
-
-fn close_and_apply_at_each(
-  edit coalescer: Coalescer,
-  edit attached: Set<Device>,
-  times: [MonotonicTime],
-) {
-  claim coalescer.options() == (old coalescer).options()
-  claim is_only_delayed(old coalescer, old attached, coalescer, attached)
-
-  for now in times { close_and_apply_at(edit coalescer, edit attached, now) }
-}
-
-// Handles refusals as README.md says to.
-inline fn record_or_make_room(edit coalescer: Coalescer, edit attached: Set<Device>, event: Event) {
-  coalescer.record(event.action, event.device.serial, event.device.port, event.time) catch refusal {
-    if refusal is :serial_too_long { return }
-    close_and_apply(edit coalescer, edit attached)
-    coalescer.record(event.action, event.device.serial, event.device.port, event.time)
-  }
-}
-
-fn apply(edit attached: Set<Device>, changes: [Change]) {
-  proved require changes.all_distinct(change => change.device)
-  proved require every change in changes {
-    if change.is_replug { change.action is :attach and attached.has(change.device) }
-  }
-
-  claim every device: Device {
-    attached.has(device)
-      == (changes.has(Change { action: :attach, device })
-        or ((old attached).has(device) and not changes.has(Change { action: :detach, device })))
-  }
-
-  for i, change in changes {
-    invariant every device: Device {
-      attached.has(device)
-        == (changes[..i].has(Change { action: :attach, device })
-          or ((old attached).has(device)
-            and not changes[..i].has(Change { action: :detach, device })))
-    }
-
-    match change.action {
-      :attach => attached.add(change.device)
-      :detach => _ = attached.swap_remove(change.device)
-    }
-  }
-}
-
-// What the manager's set will say of a device after a plain close.
-spec fn will_be_attached(coalescer: Coalescer, attached: Set<Device>, device: Device) -> Bool {
-  action = coalescer.last_action(device.serial, device.port) else return attached.has(device)
-  action is :attach
-}
-
-// The dead handles are just those of the devices that are waiting with a detach.
-spec fn is_tracked(coalescer: Coalescer, drivers: Drivers) -> Bool {
-  not drivers.has_reloaded_for_nothing and every device: Device {
-    drivers.dead.has(device)
-        == (drivers.attached.has(device) and coalescer.has_detached(device.serial, device.port))
-      and if drivers.dead.has(device) {
-        coalescer.last_action(device.serial, device.port) is not none
-      }
-  }
-}
-
-// The coalescer has the same devices down as having come back, and in the same order.
-spec fn follows_comebacks(coalescer: Coalescer, came_back: fn(Device) -> Int?) -> Bool {
-  (every device: Device {
-    (coalescer.comeback(device.serial, device.port) is none) == (came_back(device) is none)
-  })
-    and every a: Device {
-      every b: Device {
-        if coalescer.came_back_before(a, b) {
-          came_back(a) is some(first) and came_back(b) is some(second) and first < second
-        }
-      }
-    }
-}
-
-// Nothing that was waiting is lost, and no other device is touched.
-spec fn is_only_delayed(
-  before: Coalescer,
-  had: Set<Device>,
-  after: Coalescer,
-  has: Set<Device>,
-) -> Bool {
-  every device: Device {
-    will_be_attached(after, has, device) == will_be_attached(before, had, device)
-      and if before.last_action(device.serial, device.port) is none {
-        after.last_action(device.serial, device.port) is none and has.has(device) == had.has(device)
-      }
-  }
-}
-
-// The next close is at most a window after any hold runs out, or two once an event has moved it.
-spec fn is_on_time(coalescer: Coalescer, present: MonotonicTime) -> Bool {
-  deadline = coalescer.deadline else return true
-  window = length_of(coalescer.options().window)
-  slack = if coalescer.has_open_window() { 2 * window } else { window }
-  (not coalescer.has_open_window() or (deadline - present).micros() <= window)
-    and every device: Device {
-      if coalescer.held_since(device.serial, device.port) is some(since) {
-        (deadline - since).micros() <= length_of(coalescer.options().longest_hold) + slack
-      }
-    }
-}
-
-// In microseconds, since a sum of Durations is clamped. A negative length counts as zero.
-spec fn length_of(duration: Duration) -> Int { max(duration.micros(), 0) }
-
-spec fn is_last_for_device(events: [Event], index: Int, end: Int) -> Bool {
-  require 0 <= index < end <= events.size
-
-  every later in index + 1..end { events[later].device != events[index].device }
-}
-
-spec fn has_detach(events: [Event], device: Device, end: Int) -> Bool {
-  require 0 <= end <= events.size
-
-  any i in 0..end { events[i].device == device and events[i].action is :detach }
-}
-
-// The index of a device's first attach after its latest detach, or of its first if it has no
-// detach.
-spec fn last_came_back(events: [Event], device: Device, end: Int) -> Int? {
-  require 0 <= end <= events.size
-  claim if result is some(i) { 0 <= i < end }
-  decreases end
-
-  if end == 0 { return none }
-  before = last_came_back(events, device, end - 1)
-  if events[end - 1].device != device { return before }
-  if events[end - 1].action is :attach { some(before else end - 1) } else { none }
-}
-
-spec fn first_that_fits(events: [Event], max_serial_size: Int) -> Int? {
-  events.find_where(event => event.device.serial.size <= max_serial_size)
-}
-
-// The index of a device's first event, or the number of events if it has none.
-spec fn first_event(events: [Event], device: Device) -> Int {
-  events.find_where(event => event.device == device) else events.size
 }

@@ -6,6 +6,8 @@ pub data Event { action: Action, device: Device, time: MonotonicTime }
 
 pub type Step = event(Event) | timed_close(MonotonicTime) | close
 
+pub type Close = plain | timed(MonotonicTime)
+
 pub data Drivers {
   attached: Set<Device>,
   // The devices that have detached while the manager had them, with no detach or replug since.
@@ -20,7 +22,26 @@ pub data LastClose {
   came_back: Map<Device, Int>,
 }
 
-// Handles refusals as README.md says to.
+// Records one window's events, and fails if any is refused.
+fn record_window(edit coalescer: Coalescer, events: [Event]) {
+  proved require coalescer.is_empty()
+
+  spec options = (old coalescer).options()
+
+  claim if all_fit(events, options) { succeeds }
+  claim coalescer.options() == options
+  claim if succeeds { has_recorded(coalescer, events, events.size) }
+
+  for done, event in events {
+    invariant coalescer.options() == options and coalescer.remembered_count() <= done
+    invariant has_recorded(coalescer, events, done)
+
+    coalescer.record(event.action, event.device.serial, event.device.port, event.time)
+  }
+}
+
+// Handles refusals as README.md says to. It's inline so that each law can use `record`'s own
+// claims, which would otherwise have to be repeated here.
 inline fn record_or_make_room(edit coalescer: Coalescer, edit attached: Set<Device>, event: Event) {
   coalescer.record(event.action, event.device.serial, event.device.port, event.time) catch refusal {
     if refusal is :serial_too_long { return }

@@ -23,6 +23,37 @@ spec fn is_only_delayed(
   }
 }
 
+spec fn all_fit(events: [Event], options: Options) -> Bool {
+  events.size <= options.capacity
+    and events.all(event => event.device.serial.size <= options.max_serial_size)
+}
+
+// What a coalescer that was empty knows once it has accepted the events before `end`.
+spec fn has_recorded(coalescer: Coalescer, events: [Event], end: Int) -> Bool {
+  require 0 <= end <= events.size
+
+  report_replugs = coalescer.options().report_replugs
+  (every device: Device {
+    (coalescer.position(device.serial, device.port) is not none)
+        == (first_event(events, device) < end)
+      and coalescer.has_detached(device.serial, device.port)
+        == (report_replugs and has_detach(events, device, end))
+  })
+    and (every a: Device {
+      every b: Device {
+        if coalescer.was_seen_before(a, b) { first_event(events, a) < first_event(events, b) }
+      }
+    })
+    and (not report_replugs
+      or follows_comebacks(coalescer, device => last_came_back(events, device, end)))
+    and every i in 0..end {
+      if is_last_for_device(events, i, end) {
+        coalescer.last_action(events[i].device.serial, events[i].device.port)
+          == some(events[i].action)
+      }
+    }
+}
+
 spec fn is_last_for_device(events: [Event], index: Int, end: Int) -> Bool {
   require 0 <= index < end <= events.size
 

@@ -63,10 +63,11 @@ pub fn Holds.is_held_at(self, index: Size) -> Bool {
 pub fn Holds.release_all(edit self) {
   claim @releases(old self, _ => true)
 
-  for index, edit timing in @timings[..@line.size] {
-    invariant @releases(old self, other => other < index)
+  // Only a waiting device can be held, and after an overflow most may be just remembered.
+  for done, index in @line.in_order()[..@line.waiting] {
+    invariant @releases(old self, other => @line.waiting_position(other) is some(at) and at < done)
 
-    timing.held_since = none
+    @timings[index].held_since = none
   }
 }
 

@@ -38,12 +38,12 @@ pub fn Holds.new(capacity: u32, settle_time: Duration, longest_hold: Duration) -
 
 // Follows an event that the table has just put in `slot`. A flap starts a hold, unless one is
 // running. This is inline, as the coalescer's `record` is, and its claims are stated there.
-pub inline fn Holds.record(edit self, slot: Slot, is_attach: Bool, now: MonotonicTime) {
+pub inline fn Holds.record(edit self, slot: Slot, is_attached: Bool, now: MonotonicTime) {
   proved require slot.fits(@line.size, @line.capacity())
 
   if slot.previous is some(was_attached) {
     edit timing = @timings[slot.index]
-    is_flap = is_attach != was_attached and now - timing.latest < @settle_time
+    is_flap = is_attached != was_attached and now - timing.latest < @settle_time
     if is_flap and timing.held_since is none { timing.held_since = now }
     timing.latest = now
   } else {

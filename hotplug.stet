@@ -1,6 +1,14 @@
 // Gathers a flurry of attach and detach events for one short window, and hands a device manager
 // only the net changes. It can also hold back a device that flaps, until that device settles, and
 // report one that was replugged.
+//
+// This file has the plain window. To follow just that, take `holds` and `replugs` to be none. Then:
+// - Holding is in timed_close.stet, and its rules for one device are in holds.stet.
+// - Replugs are in replugs.stet, which keeps what `changes_of` needs to mark and order them.
+// - The claims' terms are in terms.stet, and the laws about whole runs are in proved.stet.
+//
+// An index is where a device is in the table, and every helper here that ends in `_at` takes one. A
+// position is where it is among the waiting devices, and no real function takes one.
 
 pub module
 
@@ -241,9 +249,9 @@ inline fn Coalescer.changes_of(
 
     if @action_at(index) == action and not @is_held_at(index) {
       device = @device_at(index)
-      is_known = was_attached(device)
-      is_replug = action is :attach and is_known and @has_detached_at(index)
-      if is_replug or is_known == (action is :detach) {
+      manager_has = was_attached(device)
+      is_replug = action is :attach and manager_has and @has_detached_at(index)
+      if is_replug or manager_has == (action is :detach) {
         changes.push(Change { action, device, is_replug })
       }
     }
@@ -297,6 +305,7 @@ fn Coalescer.device_at(self, index: Size) -> Device {
   Device { serial: @devices.serial_at(index), port: @devices.port_at(index) }
 }
 
+// It's inline to spare a quiet window the cost of moving the lists.
 inline fn detaches_first(take detaches: List<Change>, take attaches: List<Change>) -> List<Change> {
   claim result == detaches + attaches
 

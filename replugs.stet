@@ -21,14 +21,15 @@ pub fn Replugs.new(capacity: u32) -> Replugs {
   Replugs { detached: List.filled(capacity, false), comebacks: Comebacks.new(capacity) }
 }
 
-// Follows an event that the table has just put in `slot`.
-pub inline fn Replugs.record(edit self, slot: Slot, is_attach: Bool) {
+// Follows an event that the table has just put in `slot`. This is inline, as the coalescer's
+// `record` is, and its claims are stated there.
+pub inline fn Replugs.record(edit self, slot: Slot, is_attached: Bool) {
   proved require slot.fits(@comebacks.size, @comebacks.capacity())
 
   edit has_detached = @detached[slot.index]
-  has_detached = not is_attach or (slot.previous is not none and has_detached)
+  has_detached = not is_attached or (slot.previous is not none and has_detached)
   if slot.previous is none { @comebacks.add() }
-  if is_attach { @comebacks.come_back(slot.index) } else { @comebacks.leave(slot.index) }
+  if is_attached { @comebacks.come_back(slot.index) } else { @comebacks.leave(slot.index) }
 }
 
 pub fn Replugs.has_detached_at(self, index: Size) -> Bool {

@@ -1,5 +1,5 @@
-// The terms that the coalescer's claims are written in, which importers' claims can use too. None
-// of them is ever compiled. They're here to check the code, so they don't share its functions.
+// The terms that the coalescer's claims are written in, which are never compiled. Importers' claims
+// can use the public ones. They're here to check the code, so they don't share its functions.
 
 part of hotplug
 
@@ -86,10 +86,6 @@ pub spec fn Coalescer.are_in_order(self, changes: [Change]) -> Bool {
       }
     }
   }
-}
-
-spec fn Coalescer.is_before(self, device: Device, place: Int) -> Bool {
-  @position(device.serial, device.port) is some(at) and at < place
 }
 
 // What `record` does to the window when it accepts an event. The event becomes its device's latest,
@@ -188,6 +184,10 @@ pub spec fn Coalescer.is_due_when_time_runs_out(self, closed: MonotonicTime) -> 
         if moment >= closed + @window and @runs_out_by(device, moment) { deadline <= moment }
       }
     }
+}
+
+spec fn Coalescer.is_ahead_of(self, device: Device, position: Int) -> Bool {
+  @position(device.serial, device.port) is some(at) and at < position
 }
 
 // Whether all that has changed since `before` is that some devices are no longer held.

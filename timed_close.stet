@@ -1,4 +1,5 @@
-// The calls that a manager needs once holding is on.
+// The calls that a manager needs once holding is on. They leave each device's hold to holds.stet,
+// and what to report to `changes_of`, which the plain close uses too.
 
 part of hotplug
 
@@ -13,7 +14,7 @@ pub fn Coalescer.held_devices(self) -> List<Device> {
   holds = @holds else return held
   for done, index in holds.line.in_order()[..holds.line.waiting] {
     invariant every device: Device {
-      held.has(device) == (@is_held(device) and @is_before(device, done))
+      held.has(device) == (@is_held(device) and @is_ahead_of(device, done))
     }
 
     if holds.is_held_at(index) { held.push(@device_at(index)) }
@@ -126,6 +127,7 @@ fn Coalescer.free_ports_of(edit self, attaches: [Change]) {
 // Ends the window. The devices that are still held go on waiting, and the others that haven't
 // settled are only remembered.
 fn Coalescer.forget_settled(edit self, now: MonotonicTime) {
+  // A plain `require` would be a guard in `close_at`, where claims can't remove one.
   proved require @holds is not none
   claim not @is_open and @options() == (old self).options()
   claim every device: Device {

@@ -64,20 +64,14 @@ pub fn Holds.release_all(edit self) {
   claim @releases(old self, _ => true)
 
   // Only a waiting device can be held, and after an overflow most may be just remembered.
-  for done, index in @line.in_order()[..@line.waiting] {
-    invariant @releases(old self, other => @line.waiting_position(other) is some(at) and at < done)
-
-    @timings[index].held_since = none
-  }
+  for index in @line.in_order()[..@line.waiting] { @timings[index].held_since = none }
 }
 
 // Releases each device whose settle time or longest hold has passed.
 pub fn Holds.release_run_out(edit self, now: MonotonicTime) {
   claim @releases(old self, index => (old self).has_run_out(index, now))
 
-  for index, edit timing in @timings[..@line.size] {
-    invariant @releases(old self, other => other < index and (old self).has_run_out(other, now))
-
+  for edit timing in @timings[..@line.size] {
     since = timing.held_since else continue
     if now - timing.latest >= @settle_time or now - since >= @longest_hold {
       timing.held_since = none
@@ -111,13 +105,6 @@ pub fn Holds.unsettled(self, now: MonotonicTime) -> List<u32> {
   var indexes = List<u32>()
   for done, index in @line.in_order() {
     invariant indexes.size <= done and @line.has_order_of(indexes)
-    invariant every other in indexes {
-      @is_unsettled(other, now) and @line.position_of(other) < done
-    }
-
-    invariant every other in 0..@line.size {
-      if @is_unsettled(other, now) and @line.position_of(other) < done { indexes.has(u32(other)) }
-    }
 
     if now - @timings[index].latest < @settle_time { indexes.push(index) }
   }

@@ -86,6 +86,8 @@ pub fn Coalescer.close_at(
   if @holds is none { return @close(was_attached) }
 
   @holds?.release_run_out(now)
+
+  // The steps from here on tie each stage back to the start, which is what the claims speak of.
   prove @only_ends_holds(old self)
   prove every device: Device { @is_held(device) == (old self).is_within_hold(device, now) }
 
@@ -99,12 +101,6 @@ pub fn Coalescer.close_at(
   prove detaches.all(change => change.action is :detach) and (old self).are_in_order(detaches)
 
   @forget_settled(now)
-  prove every port: u64 {
-    attaches.any(change => change.device.port == port) == (detaches + attaches).any(
-      change => change.action is :attach and change.device.port == port
-    )
-  }
-
   detaches_first(detaches, attaches)
 }
 

@@ -288,7 +288,7 @@ With holding on, there are these too.
   The `close` after an overflow ends every hold, and forgets every device, as does any other call of
   it.
 - **`close_at` allocates, and takes time for every remembered device,** whether or not it had an
-  event. In the benchmark, that was 75 ns each among 128 devices, and 380 ns among a million. With a
+  event. In the benchmark, that was 60 ns each among 128 devices, and 160 ns among a million. With a
   `window` of zero, you pay it at every event.
 
 ## Memory and speed

@@ -144,9 +144,9 @@ A *device* is a serial number and a port together. The serial number is any byte
 port, and attaches to another.
 
 The first event after a close opens a *window*, and sets a deadline that later events don't move.
-Each event then *waits* for the next close. A close looks at the latest event of each
-device that has any waiting, and reports it as a *change* if it's news to you. An attach is news if
-you don't have the device, and a detach is news if you do.
+Each event then *waits* for the next close. A close looks at the latest event of each device that
+has any waiting, and reports it as a *change* if it's news to you. An attach is news if you don't
+have the device, and a detach is news if you do.
 
 | Call | What it does |
 |-|-|
@@ -185,8 +185,8 @@ Only a close ends a hold, and it then reports the device as usual. `close` ends 
 
 To notice a slow flap, `close_at` *remembers* every device until `settle_time` has passed since its
 latest event. A remembered device keeps its room in the table, and while there's one there's a
-deadline, even with no new events. That's the first moment at which a device's `settle_time` or
-`longest_hold` runs out, but no sooner than one window after the close.
+deadline, even with no new events. Until an event opens a window, that's the first moment at which a
+device's `settle_time` or `longest_hold` runs out, but no sooner than one window after the close.
 
 ## Reloading a driver after a reset
 A device that resets drops off the bus and comes back, which leaves its driver with a dead handle.
